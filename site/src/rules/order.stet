@@ -1,0 +1,64 @@
+// An order from the suitor, and the judging of a cut against it.
+import ./cut { Cut }
+import ./likeness { Fit, best_fit }
+import ./pudding { Face, Pudding }
+import ./ring { Ring }
+import ./shape { Shape, Subject, outline }
+import ./verdict { Measures, Verdict, decide, measure }
+
+// All that the kitchen decides. The requested shape isn't here, since it's never drawn by hand.
+pub data Recipe {
+  name: Text,
+  plea: Text,
+  hint: Text,
+  pudding: Pudding,
+  subject: Subject = :whole_face,
+  ring: Ring? = none,
+  chefs_cut: Cut,
+}
+
+pub fn Recipe.is_safe(self, cut: Cut) -> Bool {
+  ring = @ring else return true
+  not ring.is_touched_by(cut.blade())
+}
+
+fn Recipe.shape(self, cut: Cut) -> Shape { outline(@pudding.face(cut.wall()), @subject) }
+
+pub type Order { pub readonly recipe: Recipe, pub readonly request: Shape }
+  // Every request is the section of a cut that the player can make, and that misses the ring.
+  claim identical(@request, @recipe.shape(@recipe.chefs_cut))
+  claim if @recipe.ring is some(ring) { not ring.is_touched_by(@recipe.chefs_cut.blade()) }
+
+pub fn Order.of(recipe: Recipe) -> Order? {
+  claim (result is none) == not recipe.is_safe(recipe.chefs_cut)
+
+  if not recipe.is_safe(recipe.chefs_cut) { return none }
+  Order { recipe, request: recipe.shape(recipe.chefs_cut) }
+}
+
+// An order with a ring in it has to be judged by eye.
+pub fn Order.has_preview(self) -> Bool { @recipe.ring is none }
+
+// What a cut exposes. The shape is the part of the face that the order is about.
+pub data Slice { cut: Cut, face: Face, shape: Shape, found: Measures, fit: Fit, verdict: Verdict }
+
+pub fn Order.slice(self, cut: Cut) -> Slice {
+  claim result.cut == cut and identical(result.face, @recipe.pudding.face(cut.wall()))
+  claim identical(result.shape, outline(result.face, @recipe.subject))
+
+  // A cut that touches the ring always fails, and no other cut is blamed for it.
+  spec touches_ring = @recipe.ring is some(ring) and ring.is_touched_by(cut.blade())
+  claim (result.verdict == :struck_ring) == touches_ring
+
+  // No heart is ever given for a damaged ring, or for a polygon with a side too many or too few.
+  claim if result.verdict.hearts() > 0 {
+    not touches_ring and result.shape.sides() == @request.sides()
+  }
+
+  face = @recipe.pudding.face(cut.wall())
+  shape = outline(face, @recipe.subject)
+  found = measure(shape)
+  fit = best_fit(shape, @request)
+  verdict = decide(not @recipe.is_safe(cut), found, measure(@request), fit.likeness)
+  Slice { cut, face, shape, found, fit, verdict }
+}
