@@ -1,0 +1,125 @@
+import ./model { flavor_in, holds, is_steady }
+import ./order { Order }
+import ./ring { Hoop }
+import ./shape { Subject }
+import ./solid { Edge }
+import ./space { Point, Spot }
+
+type Number = Int where 0 <= it < 12
+
+fn order_of(recipe: Recipe) -> Order { Order.of(recipe) else panic("{recipe.name} isn't safe") }
+
+test "each request is the shape that the suitor says it is" {
+  counts = recipes.map(recipe => {
+    request = order_of(recipe).request
+    "{recipe.name}: {request.pieces()} {request.holes()} {request.sides() else 0}"
+  })
+
+  // These are its pieces, its holes, and its sides if it's a polygon.
+  expect counts == [
+    "Oval: 1 0 0",
+    "Triangle: 1 0 3",
+    "Two of us: 2 0 0",
+    "Hexagon: 1 0 6",
+    "Locket: 1 1 4",
+    "Star: 1 0 10",
+    "Crescent: 1 0 0",
+    "Kite: 1 0 4",
+    "Honeycomb: 1 0 6",
+    "Square: 1 0 4",
+    "Snowflake: 1 0 12",
+    "Heart: 1 0 0",
+  ]
+}
+
+test "the regular polygons have equal sides, to within 2%" {
+  for recipe in recipes {
+    if recipe.name is not "Triangle" | "Hexagon" | "Honeycomb" | "Square" | "Snowflake" { continue }
+    corners = order_of(recipe).request.corners() else []
+    lengths =
+      List.filled_by(corners.size, i => (corners[i] - corners[(i + 1) % corners.size]).length())
+    expect lengths.all(length => length.is_near(lengths[0], lengths[0] * 0.02))
+  }
+}
+
+expect recipes.map(recipe => order_of(recipe).has_preview()) == [true; 6].list() + [false; 6].list()
+
+test "the chef's cut earns three hearts, and one that's two steps off still passes" {
+  for recipe in recipes {
+    order = order_of(recipe)
+    best = recipe.chefs_cut
+    expect order.slice(best).verdict == :accepted(3)
+    for step in [i16(-2), 2] {
+      for cut in [best.nudged(swing: step), best.nudged(tilt: step), best.nudged(slide: step)] {
+        expect order.slice(cut).verdict.hearts() > 0
+      }
+    }
+  }
+}
+
+fn surface_of(hoop: Hoop) -> List<Point> {
+  thickness = F64(hoop.thickness)
+  hoop.frame().circle(F64(hoop.radius), 24).flat_map(middle => {
+    steps = [point(thickness, 0, 0), point(0, thickness, 0), point(0, 0, thickness)]
+    steps.flat_map(step => [middle + step, middle - step])
+  })
+}
+
+test "each ring is suspended in jelly, clear of the fruit" {
+  for recipe in recipes {
+    ring = recipe.ring else continue
+    for place in surface_of(ring.band) + surface_of(ring.stone) {
+      expect flavor_in(recipe.pudding, place) is not none
+      expect not recipe.pudding.fillings.any(filling => holds(filling.solid, place))
+    }
+  }
+}
+
+test "of a cube's four hexagons, the ring spares just one" {
+  for recipe in [hexagon_by_eye(), snowflake()] {
+    cuts = [0, 1, 2, 3].map(turns => recipe.chefs_cut.nudged(swing: i16(90 * turns)))
+    expect cuts.map(cut => recipe.is_safe(cut)) == [true, false, false, false]
+  }
+}
+
+test "of the pyramid's three squares, the ring spares just one" {
+  cuts = [0, 1, 2].map(turns => square().chefs_cut.nudged(swing: i16(120 * turns)))
+  expect cuts.map(cut => square().is_safe(cut)) == [true, false, false]
+}
+
+// How many times an outline goes around a spot, which is once inside its shape and never outside.
+fn windings(edges: [Edge], at: Spot) -> Int {
+  edges.sum(edge => {
+    side = (edge.to - edge.from).cross(at - edge.from)
+    if edge.from.y <= at.y < edge.to.y and side > 0.0 { return 1 }
+    if edge.to.y <= at.y < edge.from.y and side < 0.0 { -1 } else { 0 }
+  })
+}
+
+fn expect_true_section(recipe: Recipe, cut: Cut) {
+  slice = order_of(recipe).slice(cut)
+  (frame, edges) = (cut.wall().frame(), slice.shape.edges())
+  for x in -100..=100 by 8 {
+    for y in -100..=100 by 8 {
+      at = spot(F64(x) + 0.31, F64(y) + 0.17)
+      if not is_steady(recipe.pudding, frame.place(at), 0.06) { continue }
+      flavor = flavor_in(recipe.pudding, frame.place(at))
+      expect slice.face.flavor_at(at) == flavor
+      is_wanted = flavor is some(it) and [Subject.whole_face, :only(it)].has(recipe.subject)
+      expect windings(edges, at) == if is_wanted { 1 } else { 0 }
+    }
+  }
+}
+
+test "any face, and its outline, agree with the pudding spot by spot" (number: Number, cut: Cut) {
+  expect_true_section(recipes[number], Cut { ..cut, slide: cut.slide * 3 / 4 })
+}
+
+test "so do the cuts that run along edges and through corners" {
+  for recipe in recipes {
+    expect_true_section(recipe, recipe.chefs_cut)
+    for swing in [0, 45, 90] {
+      for tilt in [0, 45, 90] { expect_true_section(recipe, Cut { swing, tilt }) }
+    }
+  }
+}
