@@ -68,7 +68,7 @@ fn pair() -> Recipe {
     hint: "There's a hole down the middle. Stand the blade upright, and go straight through it.",
     pudding: Pudding {
       mold: [round_mold(-40, 76, 40, 54)],
-      layers: stripes(-40, 40, [:orange, :vanilla, :orange, :chocolate]),
+      layers: stripes(-40, 40, [:chocolate, :orange, :vanilla, :orange]),
       fillings: [berry(:cherry, 46, -8, 0), berry(:cherry, -46, -8, 0)],
       hollows: [round_mold(-41, 27, 41, 19)],
     },
@@ -99,8 +99,8 @@ fn locket() -> Recipe {
     hint: "The window is round only if you cut squarely across the tunnel. Line the knob up with it.",
     pudding: Pudding {
       mold: [box(76, 132, 76)],
-      layers: stripes(-66, 66, [:chocolate, :mint, :mint, :chocolate]),
-      hollows: [cone(-along, 17, along, 17)],
+      layers: [Layer { flavor: :chocolate, top: -30 }, Layer { flavor: :mint }],
+      hollows: [cone(-along, 15, along, 15)],
     },
     chefs_cut,
   }
@@ -188,7 +188,7 @@ fn snowflake() -> Recipe {
     hint: "It's the hexagon's cut again. Point the knob along the spike nearest the ring, and cut through the middle.",
     pudding: Pudding {
       mold: molds.twin_tetrahedra(56),
-      layers: stripes(-56, 56, [:blueberry, :mint, :blueberry]),
+      layers: stripes(-56, 56, [:blueberry, :mint]),
     },
     ring: Ring(Place { x: 11, y: 11, z: -11 }, Axis { x: 1, y: 1, z: -1 }),
     chefs_cut: Cut { swing: 135, tilt: 55 },

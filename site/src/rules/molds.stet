@@ -49,9 +49,9 @@ pub fn berry(flavor: Flavor, x: F64, y: F64, z: F64, radius: F64 = 10.0) -> Fill
 pub fn starfruit(frame: Frame) -> List<Filling> {
   List.filled_by(5, i => {
     degrees = 90.0 + 72.0 * F64(i)
-    rib = [polar(17, degrees - 36), polar(40, degrees), polar(17, degrees + 36)]
-    ends = [frame.place(spot(0, 0), height: -52.0), frame.place(spot(0, 0), height: 52.0)]
-    waist = rib.flat_map(at => [frame.place(at, height: -14.0), frame.place(at, height: 14.0)])
+    rib = [polar(15, degrees - 36), polar(36, degrees), polar(15, degrees + 36)]
+    ends = [frame.place(spot(0, 0), height: -58.0), frame.place(spot(0, 0), height: 58.0)]
+    waist = rib.flat_map(at => [frame.place(at, height: -22.0), frame.place(at, height: 22.0)])
     Filling { solid: block(waist + ends), flavor: :starfruit }
   })
 }

@@ -1,0 +1,8 @@
+test "from the right of the plate, its front is on the left" {
+  camera = Camera { frame: Angle { yaw: 90, pitch: 0 }.frame() }
+  expect (camera.project(point(5, 20, 30)) - spot(-30, 20)).length() < 1e-9
+  expect camera.sees(point(1, 0, 0)) and not camera.sees(point(-1, 0, 0))
+}
+
+expect Angle { yaw: 170, pitch: 0 }.mix(Angle { yaw: -170, pitch: 40 }, 0.5)
+  == Angle { yaw: 180, pitch: 20 }

@@ -1,0 +1,30 @@
+import ../rules/molds { stripes }
+import ../rules/solid { box }
+import ../rules/space { point }
+
+fn area_of(corners: [Point]) -> F64 {
+  var total = point(0, 0, 0)
+  for i, corner in corners { total += corner.cross(corners[(i + 1) % corners.size]) }
+  total.length() / 2
+}
+
+fn surface_area(facets: [Facet]) -> F64 {
+  facets.sum(part => area_of(part.corners) - part.openings.sum(opening => area_of(opening)))
+}
+
+const pierced = Pudding {
+  mold: [box(100, 100, 100)],
+  layers: stripes(-50, 50, [:mint, :vanilla]),
+  hollows: [box(20, 200, 20)],
+}
+
+test "a tunnel takes two openings from a cube's surface, and adds its own four walls" {
+  mesh = mesh_of(pierced)
+  expect surface_area(mesh.jelly).is_near(60_000 - 2 * 400 + 4 * 2000, 1e-6)
+  expect mesh.floor.is_near(-50, 1e-6)
+}
+
+test "each layer has its share of the surface" {
+  mint = mesh_of(pierced).jelly.filter(part => part.flavor == :mint)
+  expect surface_area(mint).is_near(33_600, 1e-6) and mint.all(part => part.middle().y < 0.0)
+}

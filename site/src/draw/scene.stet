@@ -1,0 +1,68 @@
+// Paints the stage: the plate, the pudding and the blade.
+import browser
+import ../rules/cut { Cut }
+import ../rules/ring { Ring }
+import ../rules/space { Frame, Wall, point, polar, spot }
+import ./camera { Angle, Camera }
+import ./jelly { paint_jelly }
+import ./mesh { Mesh }
+import ./pen { Pen, begin_polygon, fill_with, stroke_with, trace_line }
+
+const blade_radius = 98.0
+const plate_radius = 100.0
+
+pub fn paint_aiming(pen: Pen, mesh: Mesh, ring: Ring?, cut: Cut, angle: Angle) {
+  camera = Camera { frame: angle.frame() }
+  wall = cut.wall()
+  far_side = if camera.sees(wall.normal) { wall } else { wall.flipped() }
+  paint_plate(pen, camera, mesh.floor)
+  paint_jelly(pen, camera, mesh, far_side, ring)
+  paint_blade(pen, camera, wall, mesh.floor)
+  paint_jelly(pen, camera, mesh, far_side.flipped(), ring)
+}
+
+fn paint_plate(pen: Pen, camera: Camera, height: F64) {
+  top = Wall { normal: point(0, 1, 0), offset: height }.frame()
+  for (drop, radius, color) in [
+    (7.0, 0.94, "rgb(10 0 8 / 0.35)"), (3.0, 1.0, "#8f7686"), (0.0, 1.0, "#d9c8cf"),
+  ] {
+    rim = List.filled_by(144, i => {
+      degrees = 2.5 * F64(i)
+      scallop = 2.4 * (degrees * 12).to_radians().sin().abs()
+      camera.project(top.place(polar(plate_radius * radius + scallop, degrees), height: -drop))
+    })
+
+    begin_polygon(pen, rim)
+    fill_with(pen, color)
+  }
+
+  begin_polygon(pen, top.circle(plate_radius - 8, 72).map(place => camera.project(place)))
+  fill_with(pen, "#c4aebb")
+  stroke_with(pen, "#a9803a", 0.7)
+}
+
+// The blade is a pane of ruled glass, which stops at the plate.
+fn paint_blade(pen: Pen, camera: Camera, wall: Wall, floor: F64) {
+  above_plate = Wall { normal: point(0, -1, 0), offset: -floor }
+  frame = wall.frame()
+  begin_polygon(
+    pen,
+    above_plate.clip(frame.circle(blade_radius, 72)).map(place => camera.project(place)),
+  )
+  fill_with(pen, "rgb(235 245 255 / 0.16)")
+  stroke_with(pen, "rgb(225 243 255 / 0.95)", 0.8)
+  pen.save()
+  pen.clip()
+  pen.begin_path()
+  for step in -6..=6 {
+    at = F64(step) * 15
+    for (from, to) in [(spot(at, -100), spot(at, 100)), (spot(-100, at), spot(100, at))] {
+      trace_line(pen, camera.project(frame.place(from)), camera.project(frame.place(to)))
+    }
+  }
+
+  // The lines have to show on pale jelly as well as in the dark.
+  stroke_with(pen, "rgb(50 20 60 / 0.22)", 1.0)
+  stroke_with(pen, "rgb(255 255 255 / 0.45)", 0.35)
+  pen.restore()
+}
