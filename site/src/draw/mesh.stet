@@ -57,9 +57,10 @@ fn facets_of(solid: Solid, flavor: Flavor = :vanilla) -> List<Facet> {
 
 fn mold_surface(pudding: Pudding) -> List<Facet> {
   var surface = List<Facet>()
+  hollows = pudding.hollows.map(solid => walls_of(solid))
   for solid in pudding.mold {
-    others =
-      (pudding.mold.filter(other => other != solid) + pudding.hollows).map(other => walls_of(other))
+    var others = pudding.mold.filter(other => other != solid).map(other => walls_of(other))
+    others.extend(hollows)
     for part in facets_of(solid) {
       openings = others.map(walls => clip_to(walls, part.corners))
       surface.push(Facet { ..part, openings: openings.filter(corners => not corners.is_empty()) })
@@ -79,7 +80,7 @@ fn hollow_surface(pudding: Pudding) -> List<Facet> {
 
 fn creases_of(solid: Solid) -> List<Crease> {
   walls = walls_of(solid)
-  flats = if solid is :cone(cone) { cone.ends() } else { walls }
+  flats = if solid is :cone(cone) { cone.ends() } else { walls_of(solid) }
   flats.flat_map(wall => rim_of(facet(wall, walls), wall.normal))
 }
 

@@ -1,0 +1,56 @@
+// The sliders that place the blade.
+import icons { Icon }
+import ./game
+import ./rules/cut { Cut }
+
+table Dial | label: Str | unit: Str | low: Int | high: Int {
+  tilt     | "Tilt"     | "°"       | 0        | 90
+  swing    | "Swing"    | "°"       | -180     | 180
+  slide    | "Slide"    | " mm"     | -100     | 100
+}
+
+fn Dial.reading(self, cut: Cut) -> Int {
+  match self {
+    :tilt => cut.tilt
+    :swing => cut.swing
+    :slide => cut.slide
+  }
+}
+
+fn nudge(dial: Dial, steps: Int) {
+  (cut, step) = (game.round.cut, i16(steps))
+  game.aim(match dial {
+    :tilt => cut.nudged(tilt: step)
+    :swing => cut.nudged(swing: step)
+    :slide => cut.nudged(slide: step)
+  })
+}
+
+pub view Dials() {
+  <fieldset class="dials" aria-label="The blade" disabled={game.round.served is not none}>
+    for dial in Dial.all { <Slider dial={dial}/> }
+  </fieldset>
+}
+
+view Slider(dial: Dial) {
+  live reading = dial.reading(game.round.cut)
+
+  <div class="dial">
+    <label for={dial.name}>{dial.label}</label>
+    <button class="ghost icon small" aria-label="Less {dial.name}" on.click={nudge(dial, -1)}>
+      <Icon name={icons.minus}/>
+    </button>
+    <input
+      id={dial.name}
+      type="range"
+      min={dial.low}
+      max={dial.high}
+      value={@reading}
+      on.input={nudge(dial, value - @reading)}
+    />
+    <button class="ghost icon small" aria-label="More {dial.name}" on.click={nudge(dial, 1)}>
+      <Icon name={icons.plus}/>
+    </button>
+    <span class="reading">"{@reading}{dial.unit}"</span>
+  </div>
+}

@@ -1,0 +1,13 @@
+import test_tabs
+import ./helpers { aim, open_game, readings }
+
+with test_tabs
+
+test "the sliders and their buttons move the blade, and stop or go round at their ends" {
+  tab = open_game()
+  expect readings(tab) == "8°, 90°, 24 mm"
+  aim(tab, Cut { tilt: 90, swing: 180, slide: -40 })
+  for button in ["More tilt", "More swing", "Less slide"] { tab.click(button) }
+  expect readings(tab) == "90°, -179°, -41 mm"
+  expect tab.value("Swing") == "-179"
+}

@@ -1,0 +1,44 @@
+// What the page tests share.
+import test_tabs { BrowserTab, TestColor, css, open_tab, wait }
+import ./rules/cut { Cut }
+
+pub fn open_game() -> BrowserTab {
+  tab = open_tab("/")
+  wait(50ms)
+  tab
+}
+
+pub fn aim(tab: BrowserTab, cut: Cut) {
+  tab.type("Tilt", "{cut.tilt}")
+  tab.type("Swing", "{cut.swing}")
+  tab.type("Slide", "{cut.slide}")
+  wait(50ms)
+}
+
+pub fn readings(tab: BrowserTab) -> Text { tab.texts(css(".reading")).join(", ") }
+
+// A place on a canvas in pixels, given in units from its middle with y pointing up.
+fn pixel(tab: BrowserTab, canvas: Str, units_wide: F64, x: F64, y: F64) -> (F64, F64) {
+  box = tab.bounding_box(css(canvas))
+  scale = box.width / units_wide
+  (box.width / 2 + x * scale, box.height / 2 - y * scale)
+}
+
+// The stage's places are given in millimeters.
+pub fn stage_color(tab: BrowserTab, x: F64, y: F64) -> TestColor {
+  (across, down) = pixel(tab, "#stage", 300, x, y)
+  tab.color_at(css("#stage"), across, down)
+}
+
+pub fn point_at_stage(tab: BrowserTab, x: F64, y: F64) {
+  (across, down) = pixel(tab, "#stage", 300, x, y)
+  tab.point_at(css("#stage"), across, down)
+  wait(50ms)
+}
+
+pub fn drag_on_stage(tab: BrowserTab, from: (F64, F64), to: (F64, F64)) {
+  point_at_stage(tab, from.0, from.1)
+  tab.pointer_down()
+  point_at_stage(tab, to.0, to.1)
+  tab.pointer_up()
+}
