@@ -73,6 +73,87 @@ main {
   cursor: grab;
 }
 
+.cards {
+  grid-area: cards;
+  display: grid;
+  grid-template-columns: 1fr 1fr;
+  gap: 8px 12px;
+}
+
+.cards figure {
+  position: relative;
+  display: grid;
+  align-content: start;
+  gap: 0;
+  margin: 0;
+  padding: 8px 6px;
+  border-radius: var(--radius);
+  background: #fffaf4;
+  color: #4a1730;
+  text-align: center;
+  box-shadow: 0 6px 20px rgb(0 0 0 / 0.3);
+}
+
+.cards h2 {
+  margin: 0;
+  color: #9a4a6a;
+  font: 700 0.7rem/1.2 var(--font-sans);
+  letter-spacing: 0.14em;
+  text-transform: uppercase;
+}
+
+.cards canvas {
+  width: min(100%, 168px);
+  margin: auto;
+}
+
+.cards figcaption {
+  margin: 0;
+  color: inherit;
+  font-size: 0.8rem;
+  font-weight: 600;
+  font-variant-numeric: tabular-nums;
+  white-space: nowrap;
+}
+
+.cards .covered {
+  outline: 1.5px dashed rgb(255 235 245 / 0.3);
+  background: var(--panel);
+  color: var(--faint);
+  box-shadow: none;
+}
+
+.cards .covered h2 { color: inherit; }
+
+.covered svg {
+  position: absolute;
+  inset: 0;
+  width: 48px;
+  height: 48px;
+  margin: auto;
+  opacity: 0.6;
+}
+
+#verdict {
+  grid-column: 1 / -1;
+  margin: 0;
+  font-size: 0.9rem;
+  text-align: center;
+}
+
+#verdict.passed { color: #9df0c4; }
+
+.actions {
+  display: flex;
+  gap: 10px;
+}
+
+.actions button {
+  flex: 1;
+  height: 46px;
+  font-size: 1rem;
+}
+
 .controls {
   grid-area: controls;
   display: grid;

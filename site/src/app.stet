@@ -1,5 +1,6 @@
 // A Heart in the Pudding: tilt one flat cut so that the slice shows the shape that's asked for.
-import ./controls { Dials }
+import ./cards { Cards }
+import ./controls { Controls }
 import ./stage { Stage }
 
 view Page() {
@@ -8,10 +9,9 @@ view Page() {
       <h1>"A Heart " <em>"in the"</em> " Pudding"</h1>
     </header>
     <main>
+      <Cards/>
       <Stage/>
-      <section class="controls">
-        <Dials/>
-      </section>
+      <Controls/>
     </main>
   </div>
 }

@@ -1,4 +1,4 @@
-// The sliders that place the blade.
+// The sliders that place the blade, and the button that cuts.
 import icons { Icon }
 import ./game
 import ./rules/cut { Cut }
@@ -26,10 +26,19 @@ fn nudge(dial: Dial, steps: Int) {
   })
 }
 
-pub view Dials() {
-  <fieldset class="dials" aria-label="The blade" disabled={game.round.served is not none}>
-    for dial in Dial.all { <Slider dial={dial}/> }
-  </fieldset>
+pub view Controls() {
+  <section class="controls">
+    <fieldset class="dials" aria-label="The blade" disabled={game.is_served}>
+      for dial in Dial.all { <Slider dial={dial}/> }
+    </fieldset>
+    <div class="actions">
+      if game.is_served {
+        <button class="primary" autofocus on.click={game.try_again()}>"Try again"</button>
+      } else {
+        <button class="primary" on.click={game.serve()}><Icon name={icons.slice}/>"Cut"</button>
+      }
+    </div>
+  </section>
 }
 
 view Slider(dial: Dial) {

@@ -8,7 +8,9 @@ import ./rules/round { Round }
 pub var round = round_of(0)
 pub var angle = Angle {}
 
-pub live recipe = @round.order.recipe
+pub live order = @round.order
+pub live recipe = @order.recipe
+pub live is_served = @round.served is not none
 pub live shown = @round.shown()
 
 fn round_of(number: Size) -> Round {
@@ -16,6 +18,10 @@ fn round_of(number: Size) -> Round {
 }
 
 pub fn aim(cut: Cut) { @round.aim(cut) }
+
+pub fn serve() { @round.serve() }
+
+pub fn try_again() { @round.try_again() }
 
 // The viewer can't get under the plate, or lean back past the top.
 pub fn turn_plate(right: F64, down: F64) {

@@ -42,3 +42,19 @@ pub fn drag_on_stage(tab: BrowserTab, from: (F64, F64), to: (F64, F64)) {
   point_at_stage(tab, to.0, to.1)
   tab.pointer_up()
 }
+
+// A card's places are given in hundredths of its width, and a shape reaches out to 44.
+pub fn card_color(tab: BrowserTab, card: Str, x: F64, y: F64) -> (Int, Int, Int)? {
+  (across, down) = pixel(tab, card, 100, x, y)
+  color = tab.color_at(css(card), across, down)
+  if color.a == 0 { none } else { (color.r, color.g, color.b) }
+}
+
+pub fn captions(tab: BrowserTab) -> List<Text> { tab.texts(css("figcaption")) }
+
+pub fn verdict(tab: BrowserTab) -> Text { tab.texts(css("#verdict")).join("") }
+
+pub fn serve(tab: BrowserTab) {
+  tab.click("Cut")
+  wait(3s)
+}

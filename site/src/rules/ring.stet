@@ -1,7 +1,8 @@
 // The hidden ring, and whether a blade touches it. The test is in whole numbers, and
 // ring_proof.stet proves that it never overlooks a touch.
 import ./cut { Blade }
-import ./space { Frame, Point, Wall, point, polar }
+import ./solid { Ball }
+import ./space { Frame, Point, Spot, Wall, point, polar }
 
 const band_radius = 15
 const band_thickness = 3
@@ -78,4 +79,16 @@ fn root_above(square: Int) -> Int {
   claim result > 0 and (result - 1) * (result - 1) <= square < result * result
 
   square.isqrt() + 1
+}
+
+// Where a cut goes through the ring, as circles in the cut's frame. They're only for drawing, and
+// take the band to be a close string of beads.
+pub fn Ring.marks_on(self, cut: Wall) -> List<List<Spot>> {
+  centers = @band.frame().circle(F64(@band.radius), 96)
+  beads = centers.map(center => Ball { center, radius: F64(@band.thickness) })
+  stone = Ball { center: @stone.center.point(), radius: F64(@stone.thickness) }
+  frame = cut.frame()
+  circles =
+    (beads + [stone]).map(ball => ball.circle_on(cut, 20).map(place => frame.flatten(place)))
+  circles.filter(circle => not circle.is_empty())
 }
