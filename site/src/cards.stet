@@ -2,6 +2,7 @@
 import browser
 import icons { Icon }
 import ./draw/card { card_width, paint_request, paint_slice }
+import ./draw/motion { eased }
 import ./draw/pen { fresh_pen }
 import ./game
 import ./rules/verdict { measure }
@@ -47,18 +48,30 @@ view RequestCard() {
 }
 
 view SliceCard() {
+  live matched = if game.phase == :revealed {
+    eased(game.seconds - game.reveal_time, 0.0, 0.5)
+  } else {
+    0.0
+  }
+
   task paint {
-    restart on game.shown, game.is_served
+    restart on game.shown, @matched
 
     await next_draw()
     pen = fresh_pen(document.element("canvas#slice"), card_width) else return
     slice = game.shown else return
-    paint_slice(pen, game.order, slice, if game.is_served { 1.0 } else { 0.0 })
+    paint_slice(pen, game.order, slice, @matched)
   }
 
   <figure class="slice" class.covered={game.shown is none}>
     <h2>
-      if game.is_served { "Served" } else if game.shown is none { "By eye" } else { "Preview" }
+      if game.phase == :revealed {
+        "Served"
+      } else if game.shown is none {
+        "By eye"
+      } else {
+        "Preview"
+      }
     </h2>
     <canvas
       id="slice"

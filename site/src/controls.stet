@@ -28,14 +28,16 @@ fn nudge(dial: Dial, steps: Int) {
 
 pub view Controls() {
   <section class="controls">
-    <fieldset class="dials" aria-label="The blade" disabled={game.is_served}>
+    <fieldset class="dials" aria-label="The blade" disabled={game.phase != :aiming}>
       for dial in Dial.all { <Slider dial={dial}/> }
     </fieldset>
     <div class="actions">
-      if game.is_served {
+      if game.phase == :revealed {
         <button class="primary" autofocus on.click={game.try_again()}>"Try again"</button>
       } else {
-        <button class="primary" on.click={game.serve()}><Icon name={icons.slice}/>"Cut"</button>
+        <button class="primary" aria-disabled={game.phase == :parting} on.click={game.serve()}>
+          <Icon name={icons.slice}/>"Cut"
+        </button>
       }
     </div>
   </section>

@@ -5,13 +5,45 @@ import ./rules/menu { recipes }
 import ./rules/order { Order }
 import ./rules/round { Round }
 
+// The verdict waits for the halves to part, and everything has come to rest a while after that.
+pub const reveal_time = 1.3
+const rest_time = 3.4
+
+pub type Phase = aiming | parting | revealed
+
 pub var round = round_of(0)
 pub var angle = Angle {}
 
+// The seconds since the pudding was set down or cut, which stop at `rest_time`.
+pub var seconds = 0.0
+
 pub live order = @round.order
 pub live recipe = @order.recipe
-pub live is_served = @round.served is not none
-pub live shown = @round.shown()
+
+pub live phase: Phase = if @round.served is none {
+  :aiming
+} else if @seconds < reveal_time {
+  :parting
+} else {
+  :revealed
+}
+
+// An order that's judged by eye keeps its secret until the halves have parted.
+pub live shown = if @phase == :parting and not @order.has_preview() { none } else { @round.shown() }
+
+task keep_time {
+  run while @seconds < rest_time
+
+  if Window.matches_media("(prefers-reduced-motion: reduce)") { @seconds = rest_time }
+  var last_frame = await Window.next_frame()
+  loop {
+    now = await Window.next_frame()
+
+    // A hidden tab gets no frames, so a long gap counts as a short one.
+    @seconds = min(@seconds + min(now - last_frame, 250.0) / 1000, rest_time)
+    last_frame = now
+  }
+}
 
 fn round_of(number: Size) -> Round {
   Round(Order.of(recipes[number]) else panic("the menu's tests check that each order is safe"))
@@ -19,9 +51,17 @@ fn round_of(number: Size) -> Round {
 
 pub fn aim(cut: Cut) { @round.aim(cut) }
 
-pub fn serve() { @round.serve() }
+pub fn serve() {
+  if @phase != :aiming { return }
+  @round.serve()
+  @seconds = 0.0
+}
 
-pub fn try_again() { @round.try_again() }
+pub fn try_again() {
+  if @phase != :revealed { return }
+  @round.try_again()
+  @seconds = 0.0
+}
 
 // The viewer can't get under the plate, or lean back past the top.
 pub fn turn_plate(right: F64, down: F64) {

@@ -4,7 +4,8 @@ import ./rules/cut { Cut }
 
 pub fn open_game() -> BrowserTab {
   tab = open_tab("/")
-  wait(50ms)
+  tab.set_frame_rate(4)
+  wait(2s)
   tab
 }
 
@@ -56,5 +57,5 @@ pub fn verdict(tab: BrowserTab) -> Text { tab.texts(css("#verdict")).join("") }
 
 pub fn serve(tab: BrowserTab) {
   tab.click("Cut")
-  wait(3s)
+  wait(4s)
 }

@@ -2,8 +2,11 @@
 import browser
 import ./draw/camera { stage_width }
 import ./draw/mesh { mesh_of }
-import ./draw/pen { fresh_pen }
-import ./draw/scene { paint_aiming }
+import ./draw/confetti { paint_confetti }
+import ./draw/motion { jiggle }
+import ./draw/parting { paint_parting }
+import ./draw/pen { Pen, fresh_pen }
+import ./draw/scene { Scene, paint_aiming }
 import ./game
 
 // A drag across the whole stage turns the plate this far.
@@ -14,8 +17,31 @@ var dragger: Int? = none
 
 live mesh = mesh_of(game.recipe.pudding)
 
+// This stops changing once the picture is still.
+live motion = if game.phase == :aiming { jiggle(game.seconds) } else { game.seconds }
+
+fn paint_stage(pen: Pen) {
+  ring = game.recipe.ring
+
+  // A blade that misses leaves nothing to part.
+  if game.round.served is some(slice) and not slice.face.patches.is_empty() {
+    paint_parting(pen, @mesh, ring, slice, game.angle, game.seconds)
+    paint_confetti(pen, 14 * slice.verdict.hearts(), game.seconds - game.reveal_time)
+  } else {
+    lean = jiggle(game.seconds)
+    paint_aiming(pen, Scene {
+      mesh: @mesh,
+      ring,
+      cut: game.round.cut,
+      preview: game.shown,
+      angle: game.angle,
+      lean,
+    })
+  }
+}
+
 fn press(event: PointerEvent) {
-  if event.button == 0 and @dragger is none { @dragger = event.id }
+  if event.button == 0 and @dragger is none and game.phase == :aiming { @dragger = event.id }
 }
 
 fn drag(event: PointerEvent) {
@@ -30,11 +56,11 @@ fn release(event: PointerEvent) {
 
 pub view Stage() {
   task paint {
-    restart on game.round, game.angle
+    restart on game.round, game.angle, @motion
 
     await next_draw()
     pen = fresh_pen(document.element("canvas#stage"), stage_width) else return
-    paint_aiming(pen, @mesh, game.recipe.ring, game.round.cut, game.angle)
+    paint_stage(pen)
   }
 
   <section class="stage">

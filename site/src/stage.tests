@@ -1,5 +1,5 @@
-import test_tabs
-import ./helpers { aim, drag_on_stage, open_game, point_at_stage, readings, stage_color }
+import test_tabs { wait }
+import ./helpers { aim, drag_on_stage, open_game, point_at_stage, readings, serve, stage_color }
 import ./rules/cut { Cut }
 
 with test_tabs
@@ -25,4 +25,28 @@ test "the blade is drawn where the sliders put it" {
   expect stage_color(tab, -50, 80).a == 0
   aim(tab, Cut { slide: 85 })
   expect stage_color(tab, -50, 80).a > 0
+}
+
+// A level cut at -45 is in the strawberry layer. Between the two plates, the stage is empty.
+test "the halves part, and each shows the face" {
+  tab = open_game()
+  aim(tab, Cut { slide: -45 })
+  serve(tab)
+  for x in [-75.0, 75.0] {
+    color = stage_color(tab, x, 0)
+    expect (color.r, color.g, color.b) == (255, 132, 160)
+  }
+
+  expect stage_color(tab, 0, 50).a == 0
+  tab.click("Try again")
+  wait(2s)
+  expect stage_color(tab, 0, 50).a > 200
+}
+
+test "a second click on Cut doesn't skip the verdict" {
+  tab = open_game()
+  tab.double_click("Cut")
+  expect not tab.is_visible("Try again")
+  wait(2s)
+  expect tab.is_visible("Try again")
 }

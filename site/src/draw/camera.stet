@@ -1,5 +1,6 @@
 // How the pudding is seen. There's no perspective, so a blade that's seen edge on is a straight
 // line.
+import ../rules/cut { Cut }
 import ../rules/space { Frame, Point, Spot, point, spot }
 
 // The stage shows this many millimeters, with the origin in the middle and y pointing up.
@@ -8,6 +9,11 @@ pub const stage_height = 240.0
 
 // Where the viewer stands, in degrees around the plate and above it.
 pub data Angle { yaw: F64 = 24.0, pitch: F64 = 20.0 }
+
+// From here the lower half's face is seen squarely, and the same way up as in the cut's own frame.
+pub fn Angle.facing(cut: Cut) -> Angle {
+  Angle { yaw: if cut.tilt == 0 { 0.0 } else { F64(cut.swing) }, pitch: F64(90 - cut.tilt) }
+}
 
 // This turns the short way round.
 pub fn Angle.mix(self, to: Angle, share: F64) -> Angle {

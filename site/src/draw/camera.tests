@@ -6,3 +6,8 @@ test "from the right of the plate, its front is on the left" {
 
 expect Angle { yaw: 170, pitch: 0 }.mix(Angle { yaw: -170, pitch: 40 }, 0.5)
   == Angle { yaw: 180, pitch: 20 }
+
+test "the view that faces a cut has the cut's own frame" (cut: Cut) {
+  (view, own) = (Angle.facing(cut).frame(), cut.wall().frame())
+  expect (view.right - own.right).length() < 0.01 and (view.up - own.up).length() < 0.01
+}

@@ -2,7 +2,7 @@
 import browser
 import ../rules/order { Order, Slice }
 import ../rules/shape { Shape, outline }
-import ../rules/space { Spot, spot }
+import ../rules/space { Spot, circle_around, spot }
 import ./colors { color_of, shadow, white }
 import ./pen { Pen, begin_circle, fill_with, stroke_with }
 import ./section { begin_shape, paint_face }
@@ -71,12 +71,4 @@ fn paint_stencil(pen: Pen, request: Shape, place: Spot, area: F64, scale: F64) {
   pen.set_line_dash(List<F64>())
 }
 
-// A circle that holds the shape.
-fn bounds(shape: Shape) -> (Spot, F64) {
-  corners = shape.edges().map(edge => edge.from)
-  first = corners.first() else return (spot(0, 0), 1.0)
-  var low = first, high = first
-  for corner in corners { (low, high) = (low.min(corner), high.max(corner)) }
-  center = low.mix(high, 0.5)
-  (center, corners.map(corner => (corner - center).length()).max() else 1.0)
-}
+fn bounds(shape: Shape) -> (Spot, F64) { circle_around(shape.edges().map(edge => edge.from)) }

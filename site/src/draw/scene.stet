@@ -1,6 +1,8 @@
 // Paints the stage: the plate, the pudding and the blade.
 import browser
 import ../rules/cut { Cut }
+import ../rules/order { Slice }
+import ./section { paint_face_in_place }
 import ../rules/ring { Ring }
 import ../rules/space { Frame, Wall, point, polar, spot }
 import ./camera { Angle, Camera }
@@ -11,17 +13,36 @@ import ./pen { Pen, begin_polygon, fill_with, stroke_with, trace_line }
 const blade_radius = 98.0
 const plate_radius = 100.0
 
-pub fn paint_aiming(pen: Pen, mesh: Mesh, ring: Ring?, cut: Cut, angle: Angle) {
-  camera = Camera { frame: angle.frame() }
-  wall = cut.wall()
-  far_side = if camera.sees(wall.normal) { wall } else { wall.flipped() }
-  paint_plate(pen, camera, mesh.floor)
-  paint_jelly(pen, camera, mesh, far_side, ring)
-  paint_blade(pen, camera, wall, mesh.floor)
-  paint_jelly(pen, camera, mesh, far_side.flipped(), ring)
+// The pudding as it stands before it's cut. `lean` is how far it has jiggled.
+pub data Scene {
+  mesh: read Mesh,
+  ring: Ring?,
+  cut: Cut,
+  preview: read Slice?,
+  angle: Angle,
+  lean: F64,
 }
 
-fn paint_plate(pen: Pen, camera: Camera, height: F64) {
+pub fn paint_aiming(pen: Pen, scene: Scene) {
+  camera = Camera { frame: scene.angle.frame() }
+  wall = scene.cut.wall()
+  far_side = if camera.sees(wall.normal) { wall } else { wall.flipped() }
+  paint_plate(pen, camera, scene.mesh.floor)
+  pen.save()
+  pen.transform(1, 0, scene.lean, 1, -scene.lean * scene.mesh.floor, 0)
+  paint_jelly(pen, camera, scene.mesh, far_side, scene.ring)
+  paint_blade(pen, camera, wall, scene.mesh.floor)
+  if scene.preview is some(slice) {
+    pen.global_alpha = 0.85
+    paint_face_in_place(pen, camera, slice, scene.ring)
+    pen.global_alpha = 1
+  }
+
+  paint_jelly(pen, camera, scene.mesh, far_side.flipped(), scene.ring)
+  pen.restore()
+}
+
+pub fn paint_plate(pen: Pen, camera: Camera, height: F64) {
   top = Wall { normal: point(0, 1, 0), offset: height }.frame()
   for (drop, radius, color) in [
     (7.0, 0.94, "rgb(10 0 8 / 0.35)"), (3.0, 1.0, "#8f7686"), (0.0, 1.0, "#d9c8cf"),

@@ -3,7 +3,8 @@ import browser
 import ../rules/order { Slice }
 import ../rules/ring { Ring }
 import ../rules/shape { Shape, outline }
-import ./colors { color_of, gold, shadow }
+import ./camera { Camera }
+import ./colors { color_of, gold, shadow, white }
 import ./pen { Pen, begin_polygon, fill_with, stroke_with, trace_polygon }
 
 // Starts a new path with each loop of a shape.
@@ -31,6 +32,20 @@ pub fn paint_face(pen: Pen, slice: Slice, ring: Ring?) {
   begin_shape(pen, whole)
   stroke_with(pen, shadow.css(opacity: 0.45), 0.7)
   if ring is some(held) { paint_ring_marks(pen, slice, held) }
+}
+
+// Paints the face where it lies in the pudding.
+pub fn paint_face_in_place(pen: Pen, camera: Camera, slice: Slice, ring: Ring?) {
+  frame = slice.cut.wall().frame()
+  origin = camera.project(frame.origin)
+  right = camera.project(frame.origin + frame.right) - origin
+  up = camera.project(frame.origin + frame.up) - origin
+  pen.save()
+  pen.transform(right.x, right.y, up.x, up.y, origin.x, origin.y)
+  paint_face(pen, slice, ring)
+  begin_shape(pen, slice.shape)
+  stroke_with(pen, white.css(), 1.3)
+  pen.restore()
 }
 
 fn paint_ring_marks(pen: Pen, slice: Slice, ring: Ring) {

@@ -24,6 +24,15 @@ pub fn middle_of(points: [Point]) -> Point {
   total / F64(points.size)
 }
 
+// The center and radius of a circle that holds these spots, though it may not be the smallest.
+pub fn circle_around(spots: [Spot]) -> (Spot, F64) {
+  first = spots.first() else return (spot(0, 0), 1.0)
+  var low = first, high = first
+  for each in spots { (low, high) = (low.min(each), high.max(each)) }
+  center = low.mix(high, 0.5)
+  (center, spots.map(each => (each - center).length()).max() else 1.0)
+}
+
 // A plane with an inside and an outside. Its normal has length 1, and points outward.
 pub data Wall { normal: Point, offset: F64 }
 
