@@ -73,6 +73,32 @@ main {
   cursor: grab;
 }
 
+#stage.on-handle { cursor: move; }
+.stage.cut #stage { cursor: default; }
+.stage.cut footer { visibility: hidden; }
+
+.stage footer {
+  display: flex;
+  flex-wrap: wrap;
+  align-items: center;
+  justify-content: center;
+  gap: 6px 8px;
+}
+
+.stage footer p {
+  margin: 0 8px 0 0;
+  color: var(--faint);
+  font-size: 0.82rem;
+}
+
+.table button:not(.primary, .ghost, .plain) {
+  border-color: rgb(255 235 245 / 0.2);
+  background: var(--panel);
+  color: inherit;
+}
+
+.table button:not(.primary, .ghost, .plain):hover { background: rgb(255 235 245 / 0.16); }
+
 .cards {
   grid-area: cards;
   display: grid;

@@ -1,5 +1,6 @@
 // The state of the game.
 import ./draw/camera { Angle }
+import ./draw/motion { eased }
 import ./rules/cut { Cut }
 import ./rules/menu { recipes }
 import ./rules/order { Order }
@@ -34,7 +35,7 @@ pub live shown = if @phase == :parting and not @order.has_preview() { none } els
 task keep_time {
   run while @seconds < rest_time
 
-  if Window.matches_media("(prefers-reduced-motion: reduce)") { @seconds = rest_time }
+  if prefers_stillness() { @seconds = rest_time }
   var last_frame = await Window.next_frame()
   loop {
     now = await Window.next_frame()
@@ -65,5 +66,27 @@ pub fn try_again() {
 
 // The viewer can't get under the plate, or lean back past the top.
 pub fn turn_plate(right: F64, down: F64) {
+  glide.stop()
   @angle = Angle { yaw: @angle.yaw - right, pitch: (@angle.pitch + down).clamp(0.0, 90.0) }
 }
+
+pub fn look_along_blade() { glide(@angle.along(@round.cut)) }
+
+pub fn face_blade() { glide(Angle.facing(@round.cut)) }
+
+action glide(to: Angle) {
+  restart if running
+
+  from = @angle
+  start = await Window.next_frame()
+  var share = if prefers_stillness() { 1.0 } else { 0.0 }
+  while share < 1.0 {
+    @angle = from.mix(to, share)
+    now = await Window.next_frame()
+    share = eased(now - start, 0.0, 500.0)
+  }
+
+  @angle = to
+}
+
+fn prefers_stillness() -> Bool { Window.matches_media("(prefers-reduced-motion: reduce)") }

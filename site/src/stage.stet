@@ -1,19 +1,24 @@
 // The large canvas, on which the pudding is turned.
 import browser
+import icons { Icon }
 import ./draw/camera { stage_width }
 import ./draw/mesh { mesh_of }
 import ./draw/confetti { paint_confetti }
 import ./draw/motion { jiggle }
 import ./draw/parting { paint_parting }
 import ./draw/pen { Pen, fresh_pen }
-import ./draw/scene { Scene, paint_aiming }
+import ./draw/scene { Scene, paint_aiming, paint_handles }
+import ./draw/handles { Handle, handle_at }
+import ./rules/cut { Cut }
+import ./rules/space { Spot, spot }
 import ./game
 
-// A drag across the whole stage turns the plate this far.
-const degrees_across = 300.0
+// Only the pointer that began a drag can go on with it. With no handle it turns the plate, by a
+// degree for each millimeter. `cut` and `from` are the blade and the pointer as the drag began.
+data Drag { pointer: Int, handle: Handle?, cut: Cut, from: Spot, last: Spot }
 
-// Only the pointer that began a drag can go on with it.
-var dragger: Int? = none
+var drag: Drag? = none
+var lit: Handle? = none
 
 live mesh = mesh_of(game.recipe.pudding)
 
@@ -38,42 +43,80 @@ fn paint_stage(pen: Pen) {
       lean,
     })
   }
+
+  if game.phase == :aiming { paint_handles(pen, game.round.cut, game.angle, @lit) }
+}
+
+// A drag doesn't outlast the cut, which a key can make while the pointer is down.
+task drop_drag {
+  restart on game.phase, game.order
+
+  @drag = none
+}
+
+fn place_of(event: PointerEvent) -> Spot {
+  spot(event.x - event.width / 2, event.height / 2 - event.y) * (stage_width / event.width)
 }
 
 fn press(event: PointerEvent) {
-  if event.button == 0 and @dragger is none and game.phase == :aiming { @dragger = event.id }
+  if event.button != 0 or @drag is not none or game.phase != :aiming { return }
+  (at, cut) = (place_of(event), game.round.cut)
+  @lit = handle_at(at, cut, game.angle)
+  @drag = Drag { pointer: event.id, handle: @lit, cut, from: at, last: at }
 }
 
-fn drag(event: PointerEvent) {
-  if @dragger != event.id { return }
-  scale = degrees_across / event.width
-  game.turn_plate(event.dx * scale, event.dy * scale)
+fn move(event: PointerEvent) {
+  at = place_of(event)
+  held = @drag else {
+    @lit = handle_at(at, game.round.cut, game.angle)
+    return
+  }
+
+  if held.pointer != event.id { return }
+  match held.handle {
+    some(handle) => game.aim(handle.dragged(held.cut, game.angle, at - held.from))
+    none => game.turn_plate(at.x - held.last.x, held.last.y - at.y)
+  }
+
+  @drag = Drag { ..held, last: at }
 }
 
 fn release(event: PointerEvent) {
-  if @dragger == event.id { @dragger = none }
+  if @drag?.pointer != event.id { return }
+  @drag = none
+  @lit = none
 }
 
 pub view Stage() {
   task paint {
-    restart on game.round, game.angle, @motion
+    restart on game.round, game.angle, @motion, @lit
 
     await next_draw()
     pen = fresh_pen(document.element("canvas#stage"), stage_width) else return
     paint_stage(pen)
   }
 
-  <section class="stage">
+  <section class="stage" class.cut={game.phase != :aiming}>
     <canvas
       id="stage"
       width="1400"
       height="1120"
       role="img"
+      class.on-handle={@lit is not none}
       aria-label="The pudding, with the blade through it"
       on.pointerdown={press(event)}
-      on.pointermove={drag(event)}
+      on.pointermove={move(event)}
       on.pointerup={release(event)}
       on.pointercancel={release(event)}
     ></canvas>
+    <footer>
+      <p>"Drag the pudding to turn it, and the handles to move the blade."</p>
+      <button class="small" on.click={game.look_along_blade()}>
+        <Icon name={icons.slash}/>"Edge on"
+      </button>
+      <button class="small" on.click={game.face_blade()}>
+        <Icon name={icons.globe}/>"Face on"
+      </button>
+    </footer>
   </section>
 }

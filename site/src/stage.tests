@@ -1,4 +1,4 @@
-import test_tabs { wait }
+import test_tabs { css, wait }
 import ./helpers { aim, drag_on_stage, open_game, point_at_stage, readings, serve, stage_color }
 import ./rules/cut { Cut }
 
@@ -49,4 +49,42 @@ test "a second click on Cut doesn't skip the verdict" {
   expect not tab.is_visible("Try again")
   wait(2s)
   expect tab.is_visible("Try again")
+}
+
+// Seen edge on, with a swing of 90, the knob is 108 mm out along the normal.
+test "the knob tilts the blade, and the grip slides it" {
+  tab = open_game()
+  aim(tab, Cut { swing: 90 })
+  tab.click("Edge on")
+  wait(1s)
+  drag_on_stage(tab, (98, 0), (110, -30))
+  expect readings(tab) == "0°, 90°, -30 mm"
+  drag_on_stage(tab, (0, 108), (100, 100))
+  expect readings(tab) == "45°, 90°, -30 mm"
+}
+
+test "a level blade is faced from above, where the plate is a full circle" {
+  tab = open_game()
+  aim(tab, Cut { slide: -45 })
+  expect stage_color(tab, -70, 64).a == 0
+  tab.click("Face on")
+  wait(1s)
+  expect stage_color(tab, -70, 64).a == 255
+}
+
+test "a second finger can't take over a drag, and an interrupted one lets go" {
+  tab = open_game()
+  aim(tab, Cut { swing: 90 })
+  tab.click("Edge on")
+  wait(1s)
+  box = tab.bounding_box(css("#stage"))
+  (x, y, mm) = (box.width / 2, box.height / 2, box.width / 300)
+  tab.finger_down(css("#stage"), x + 98 * mm, y)
+  tab.finger_down(css("#stage"), x, y - 108 * mm, finger: 2)
+  tab.finger_move(css("#stage"), x + 60 * mm, y, finger: 2)
+  tab.finger_move(css("#stage"), x + 98 * mm, y - 10 * mm)
+  expect readings(tab) == "0°, 90°, 10 mm"
+  tab.cancel_touch()
+  drag_on_stage(tab, (98, 10), (98, 40))
+  expect readings(tab) == "0°, 90°, 40 mm"
 }

@@ -15,6 +15,12 @@ pub fn Angle.facing(cut: Cut) -> Angle {
   Angle { yaw: if cut.tilt == 0 { 0.0 } else { F64(cut.swing) }, pitch: F64(90 - cut.tilt) }
 }
 
+// The nearer of the two places on the table from which the blade is a straight line.
+pub fn Angle.along(self, cut: Cut) -> Angle {
+  is_to_the_right = (@yaw - F64(cut.swing)).floor_mod(360) < 180.0
+  Angle { yaw: F64(cut.swing) + if is_to_the_right { 90.0 } else { -90.0 }, pitch: 0 }
+}
+
 // This turns the short way round.
 pub fn Angle.mix(self, to: Angle, share: F64) -> Angle {
   turn = (to.yaw - @yaw + 180).floor_mod(360) - 180

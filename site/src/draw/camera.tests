@@ -11,3 +11,8 @@ test "the view that faces a cut has the cut's own frame" (cut: Cut) {
   (view, own) = (Angle.facing(cut).frame(), cut.wall().frame())
   expect (view.right - own.right).length() < 0.01 and (view.up - own.up).length() < 0.01
 }
+
+test "the view along a cut sees it edge on" (cut: Cut, yaw: i16) {
+  view = Angle { yaw: F64(yaw) }.along(cut).frame()
+  expect view.out.dot(cut.wall().normal).abs() < 0.001
+}

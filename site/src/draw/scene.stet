@@ -4,13 +4,13 @@ import ../rules/cut { Cut }
 import ../rules/order { Slice }
 import ./section { paint_face_in_place }
 import ../rules/ring { Ring }
-import ../rules/space { Frame, Wall, point, polar, spot }
+import ../rules/space { Frame, Spot, Wall, point, polar, spot }
 import ./camera { Angle, Camera }
+import ./handles { Handle, blade_radius, slide_heading }
 import ./jelly { paint_jelly }
 import ./mesh { Mesh }
-import ./pen { Pen, begin_polygon, fill_with, stroke_with, trace_line }
+import ./pen { Pen, begin_circle, begin_polygon, fill_with, stroke_with, trace_line }
 
-const blade_radius = 98.0
 const plate_radius = 100.0
 
 // The pudding as it stands before it's cut. `lean` is how far it has jiggled.
@@ -86,4 +86,36 @@ fn paint_blade(pen: Pen, camera: Camera, wall: Wall, floor: F64) {
   stroke_with(pen, "rgb(50 20 60 / 0.22)", 1.0)
   stroke_with(pen, "rgb(255 255 255 / 0.45)", 0.35)
   pen.restore()
+}
+
+// The handle that's under the pointer is lit.
+pub fn paint_handles(pen: Pen, cut: Cut, angle: Angle, lit: Handle?) {
+  (knob, grip) = (Handle.knob.place(cut, angle), Handle.grip.place(cut, angle))
+  (wall, view) = (cut.wall(), angle.frame())
+  root = view.flatten(wall.normal * wall.offset)
+
+  // A stalk that points away from the viewer is dotted.
+  if wall.normal.dot(view.out) < -0.05 { pen.set_line_dash([0.5, 2.5]) }
+  pen.begin_path()
+  trace_line(pen, root, knob)
+  stroke_with(pen, "rgb(40 16 50 / 0.4)", 1.7)
+  stroke_with(pen, "#eef7ff", 0.9)
+  pen.set_line_dash(List<F64>())
+  begin_circle(pen, root, 1.3)
+  fill_with(pen, "#eef7ff")
+  heading = slide_heading(cut, angle)
+  paint_handle(pen, grip, [heading, -heading], lit == Handle.grip)
+  paint_handle(pen, knob, [spot(1, 0), spot(0, 1), spot(-1, 0), spot(0, -1)], lit == Handle.knob)
+}
+
+fn paint_handle(pen: Pen, center: Spot, arrows: [Spot], is_lit: Bool) {
+  begin_circle(pen, center, if is_lit { 10.5 } else { 9.0 })
+  fill_with(pen, "rgb(200 230 255 / 0.25)")
+  begin_circle(pen, center, 7)
+  fill_with(pen, if is_lit { "#ffffff" } else { "#d6ecff" })
+  for way in arrows {
+    (base, wing) = (center + way * 2.5, way.perpendicular() * 1.8)
+    begin_polygon(pen, [center + way * 5.3, base + wing, base - wing])
+    fill_with(pen, "#3b1738")
+  }
 }
