@@ -46,6 +46,46 @@ h1 em {
   font-weight: 400;
 }
 
+nav {
+  display: flex;
+  gap: 4px;
+}
+
+.order {
+  display: grid;
+  justify-items: center;
+  gap: 1px;
+  width: 42px;
+  padding: 4px 0 6px;
+  border-radius: 10px;
+  background: var(--panel);
+  color: inherit;
+  font-size: 0.85rem;
+  font-weight: 600;
+}
+
+.order:hover { background: rgb(255 235 245 / 0.16); }
+.order.by-eye { color: var(--gold); }
+.order:not(.by-eye) + .by-eye { margin-inline-start: 10px; }
+.order[aria-current] { box-shadow: inset 0 0 0 1.5px var(--rose); }
+
+.hearts,
+.hearts span {
+  display: inline-flex;
+  gap: 0.1em;
+}
+
+.order .hearts { font-size: 9px; }
+
+.hearts svg {
+  width: 1em;
+  height: 1em;
+  fill: rgb(190 140 165 / 0.35);
+  stroke: none;
+}
+
+.hearts .earned svg { fill: #ff5582; }
+
 /* The stage is on the left, and the order is read down the right. */
 
 main {
@@ -217,6 +257,21 @@ main {
 @media (max-width: 860px) {
   .table { padding: 10px 12px 20px; }
   h1 { font-size: 1.3rem; }
+
+  nav {
+    order: 1;
+    width: 100%;
+    gap: 2px;
+  }
+
+  .order {
+    flex: 1;
+    width: 0;
+    min-width: 0;
+  }
+
+  .order .hearts { font-size: 6.5px; }
+  .order:not(.by-eye) + .by-eye { margin-inline-start: 4px; }
 
   main {
     flex: none;

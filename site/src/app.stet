@@ -1,12 +1,14 @@
 // A Heart in the Pudding: tilt one flat cut so that the slice shows the shape that's asked for.
 import ./cards { Cards }
 import ./controls { Controls }
+import ./menu_bar { MenuBar }
 import ./stage { Stage }
 
 view Page() {
   <div class="table dark">
     <header>
       <h1>"A Heart " <em>"in the"</em> " Pudding"</h1>
+      <MenuBar/>
     </header>
     <main>
       <Cards/>

@@ -1,5 +1,7 @@
-import test_tabs
-import ./helpers { aim, captions, card_color, open_game, readings, serve, verdict }
+import test_tabs { wait }
+import ./helpers {
+  aim, captions, card_color, current_order, open_game, open_order, readings, serve, verdict,
+}
 import ./rules/cut { Cut }
 
 with test_tabs
@@ -45,4 +47,49 @@ test "cutting locks the blade, and trying again leaves it where it was" {
   expect verdict(tab) == "That's worth all three hearts." and tab.is_disabled("Tilt")
   tab.click("Try again")
   expect tab.is_enabled("Tilt") and readings(tab) == "43°, -30°, 4 mm"
+}
+
+test "an order with a ring shows nothing until the halves have parted" {
+  tab = open_game()
+  open_order(tab, "Honeycomb")
+  aim(tab, Cut { swing: -45, tilt: 55 })
+  tab.click("Cut")
+  wait(500ms)
+  expect captions(tab) == ["6 sides", "No preview"] and card_color(tab, "#slice", 0, 0) is none
+  expect current_order(tab) == "Honeycomb, 0 hearts"
+  wait(3s)
+  expect captions(tab) == ["6 sides", "6 sides · 100% alike"]
+  expect card_color(tab, "#slice", 0, 0) == vanilla
+  tab.click("Try again")
+  wait(50ms)
+  expect captions(tab) == ["6 sides", "No preview"] and card_color(tab, "#slice", 0, 0) is none
+}
+
+test "a perfect hexagon through the ring earns nothing" {
+  tab = open_game()
+  open_order(tab, "Honeycomb")
+  aim(tab, Cut { swing: 45, tilt: 55 })
+  serve(tab)
+  expect captions(tab) == ["6 sides", "6 sides · 100% alike"]
+  expect verdict(tab) == "The blade touched the ring, so the shape doesn't matter."
+  expect current_order(tab) == "Honeycomb, 0 hearts" and not tab.is_visible("Next order")
+}
+
+test "a hole in the pudding is a hole in the request and in the slice" {
+  tab = open_game()
+  open_order(tab, "Locket")
+  aim(tab, Cut { swing: -45, tilt: 46 })
+  expect captions(tab) == ["4 sides, 1 hole", "4 sides, 1 hole · 100% alike"]
+  for card in ["#request", "#slice"] {
+    expect card_color(tab, card, 0, 0) is none and card_color(tab, card, 0, 14) is not none
+  }
+}
+
+test "the heart has two lobes, a notch and a point" {
+  tab = open_game()
+  open_order(tab, "Heart")
+  expect captions(tab)[0] == "Curved, in cherry"
+  lobes_notch_point = [(-18.0, 30.0), (18.0, 30.0), (0.0, 36.0), (0.0, -36.0), (18.0, -36.0)]
+  colors = lobes_notch_point.map(((x, y)) => card_color(tab, "#request", x, y))
+  expect colors == [some(cherry), cherry, none, cherry, none]
 }

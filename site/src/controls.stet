@@ -32,7 +32,12 @@ pub view Controls() {
       for dial in Dial.all { <Slider dial={dial}/> }
     </fieldset>
     <div class="actions">
-      if game.phase == :revealed {
+      if game.phase == :revealed and game.hearts > 0 {
+        <button on.click={game.try_again()}>"Try again"</button>
+        <button class="primary" autofocus on.click={game.open_next()}>
+          "Next order"<Icon name={icons.arrow_right}/>
+        </button>
+      } else if game.phase == :revealed {
         <button class="primary" autofocus on.click={game.try_again()}>"Try again"</button>
       } else {
         <button class="primary" aria-disabled={game.phase == :parting} on.click={game.serve()}>

@@ -1,9 +1,11 @@
 // The state of the game.
+import storage
 import ./draw/camera { Angle }
 import ./draw/motion { eased }
 import ./rules/cut { Cut }
 import ./rules/menu { recipes }
 import ./rules/order { Order }
+import ./rules/progress { Progress }
 import ./rules/round { Round }
 
 // The verdict waits for the halves to part, and everything has come to rest a while after that.
@@ -12,7 +14,11 @@ const rest_time = 3.4
 
 pub type Phase = aiming | parting | revealed
 
-pub var round = round_of(0)
+live saved = storage.slot("pudding", Progress {})
+
+// The position on the menu of the order that's being played.
+pub var number = @saved.value.first_unserved() else 0
+pub var round = round_of(@number)
 pub var angle = Angle {}
 
 // The seconds since the pudding was set down or cut, which stop at `rest_time`.
@@ -20,6 +26,8 @@ pub var seconds = 0.0
 
 pub live order = @round.order
 pub live recipe = @order.recipe
+
+pub live hearts = @round.served?.verdict.hearts() else 0
 
 pub live phase: Phase = if @round.served is none {
   :aiming
@@ -31,6 +39,10 @@ pub live phase: Phase = if @round.served is none {
 
 // An order that's judged by eye keeps its secret until the halves have parted.
 pub live shown = if @phase == :parting and not @order.has_preview() { none } else { @round.shown() }
+
+// Hearts are saved as soon as they're won, but showing them then would give the verdict away.
+var progress_before_cut = Progress {}
+pub live progress = if @phase == :parting { @progress_before_cut } else { @saved.value }
 
 task keep_time {
   run while @seconds < rest_time
@@ -46,9 +58,19 @@ task keep_time {
   }
 }
 
-fn round_of(number: Size) -> Round {
-  Round(Order.of(recipes[number]) else panic("the menu's tests check that each order is safe"))
+fn round_of(position: Int) -> Round {
+  Round(Order.of(recipes[position]) else panic("the menu's tests check that each order is safe"))
 }
+
+pub fn open(position: Int) {
+  glide.stop()
+  @number = position
+  @round = round_of(position)
+  @angle = Angle {}
+  @seconds = 0.0
+}
+
+pub fn open_next() { open((@number + 1) % recipes.size) }
 
 pub fn aim(cut: Cut) { @round.aim(cut) }
 
@@ -56,6 +78,9 @@ pub fn serve() {
   if @phase != :aiming { return }
   @round.serve()
   @seconds = 0.0
+  @progress_before_cut = @saved.value
+  (name, won) = (@recipe.name, @hearts)
+  if won > 0 { @saved.change(it => it.record(name, won)) }
 }
 
 pub fn try_again() {

@@ -59,3 +59,10 @@ pub fn serve(tab: BrowserTab) {
   tab.click("Cut")
   wait(4s)
 }
+
+pub fn open_order(tab: BrowserTab, name: Str) {
+  tab.click(css(".order[title='{name}']"))
+  wait(2s)
+}
+
+pub fn current_order(tab: BrowserTab) -> Text { tab.name_of(css(".order[aria-current]")) }

@@ -1,0 +1,46 @@
+import test_tabs { css, open_blank_tab, wait }
+import ./helpers { aim, current_order, open_game, open_order, readings, serve }
+import ./rules/cut { Cut }
+
+with test_tabs
+
+test "the best try is kept, and a visit starts at the first order that's left" {
+  tab = open_game()
+  aim(tab, Cut { tilt: 35, slide: 4 })
+  serve(tab)
+  expect current_order(tab) == "Oval, 2 hearts" and tab.count(css("nav .earned")) == 2
+  tab.click("Try again")
+  aim(tab, Cut { tilt: 30, slide: 4 })
+  serve(tab)
+  expect current_order(tab) == "Oval, 2 hearts"
+  tab.reload()
+  expect current_order(tab) == "Triangle, 0 hearts" and tab.is_visible("Oval, 2 hearts")
+}
+
+test "leaving in the middle of a cut keeps its hearts, and the next order starts afresh" {
+  tab = open_game()
+  aim(tab, Cut { tilt: 43, slide: 4 })
+  tab.click("Cut")
+  open_order(tab, "Kite")
+  expect tab.is_visible("Oval, 3 hearts") and current_order(tab) == "Kite, 0 hearts"
+  expect readings(tab) == "8°, 90°, 24 mm" and tab.is_enabled("Tilt")
+}
+
+test "two tabs add to each other's hearts" {
+  (first, second) = (open_game(), open_game())
+  open_order(second, "Hexagon")
+  aim(first, Cut { tilt: 43, slide: 4 })
+  aim(second, Cut { swing: 45, tilt: 55 })
+  first.click("Cut")
+  serve(second)
+  for tab in [first, second] {
+    expect tab.is_visible("Oval, 3 hearts") and tab.is_visible("Hexagon, 3 hearts")
+  }
+}
+
+test "a save that can't be read starts the evening over" {
+  tab = open_blank_tab()
+  tab.store(:local, "pudding", `{"best":{"Oval":9}}`)
+  tab.visit("/")
+  expect current_order(tab) == "Oval, 0 hearts"
+}
