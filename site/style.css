@@ -254,6 +254,31 @@ main {
   text-align: end;
 }
 
+.actions .primary { flex: 1.4; }
+
+dialog {
+  border: 1px solid rgb(255 235 245 / 0.15);
+  background: #3a1531;
+  color: var(--cream);
+}
+
+.ending {
+  justify-items: center;
+  padding: 32px;
+  text-align: center;
+}
+
+.ending > svg {
+  width: 72px;
+  height: 72px;
+  margin-inline: auto;
+  fill: #ff5582;
+  stroke: none;
+}
+
+.ending h2 { font-size: 2.2rem; }
+.tally { color: var(--gold); }
+
 @media (max-width: 860px) {
   .table { padding: 10px 12px 20px; }
   h1 { font-size: 1.3rem; }

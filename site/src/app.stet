@@ -2,6 +2,9 @@
 import ./cards { Cards }
 import ./controls { Controls }
 import ./menu_bar { MenuBar }
+import ./ending { Ending }
+import ./game
+import ./suitor { Suitor }
 import ./stage { Stage }
 
 view Page() {
@@ -11,9 +14,11 @@ view Page() {
       <MenuBar/>
     </header>
     <main>
+      <Suitor/>
       <Cards/>
       <Stage/>
       <Controls/>
     </main>
+    if game.is_ending_shown { <Ending/> }
   </div>
 }

@@ -26,6 +26,10 @@ fn nudge(dial: Dial, steps: Int) {
   })
 }
 
+fn ask_for_help() {
+  if game.is_hint_shown { game.borrow_angle() } else { game.show_hint() }
+}
+
 pub view Controls() {
   <section class="controls">
     <fieldset class="dials" aria-label="The blade" disabled={game.phase != :aiming}>
@@ -35,11 +39,16 @@ pub view Controls() {
       if game.phase == :revealed and game.hearts > 0 {
         <button on.click={game.try_again()}>"Try again"</button>
         <button class="primary" autofocus on.click={game.open_next()}>
-          "Next order"<Icon name={icons.arrow_right}/>
+          if game.is_last { "Pop the question" } else { "Next order" }
+          <Icon name={icons.arrow_right}/>
         </button>
       } else if game.phase == :revealed {
         <button class="primary" autofocus on.click={game.try_again()}>"Try again"</button>
       } else {
+        <button class="help" disabled={game.phase == :parting} on.click={ask_for_help()}>
+          <Icon name={icons.chef_hat}/>
+          if game.is_hint_shown { "Set the angle" } else { "Hint" }
+        </button>
         <button class="primary" aria-disabled={game.phase == :parting} on.click={game.serve()}>
           <Icon name={icons.slice}/>"Cut"
         </button>

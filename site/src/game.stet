@@ -20,6 +20,8 @@ live saved = storage.slot("pudding", Progress {})
 pub var number = @saved.value.first_unserved() else 0
 pub var round = round_of(@number)
 pub var angle = Angle {}
+pub var is_hint_shown = false
+pub var is_ending_shown = false
 
 // The seconds since the pudding was set down or cut, which stop at `rest_time`.
 pub var seconds = 0.0
@@ -27,6 +29,7 @@ pub var seconds = 0.0
 pub live order = @round.order
 pub live recipe = @order.recipe
 
+pub live is_last = @number == recipes.size - 1
 pub live hearts = @round.served?.verdict.hearts() else 0
 
 pub live phase: Phase = if @round.served is none {
@@ -67,10 +70,20 @@ pub fn open(position: Int) {
   @number = position
   @round = round_of(position)
   @angle = Angle {}
+  @is_hint_shown = false
   @seconds = 0.0
 }
 
-pub fn open_next() { open((@number + 1) % recipes.size) }
+pub fn open_next() {
+  if @is_last { @is_ending_shown = true } else { open(@number + 1) }
+}
+
+pub fn leave_ending() { @is_ending_shown = false }
+
+pub fn show_hint() { @is_hint_shown = true }
+
+// The slide is still left to the player.
+pub fn borrow_angle() { aim(Cut { ..@recipe.chefs_cut, slide: @round.cut.slide }) }
 
 pub fn aim(cut: Cut) { @round.aim(cut) }
 

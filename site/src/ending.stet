@@ -1,0 +1,15 @@
+// What happens once the heart has been served.
+import icons { Icon }
+import widgets/dialog { Dialog }
+import ./game
+import ./rules/menu { recipes }
+
+pub view Ending() {
+  <Dialog class="ending" aria-label="The answer" on.close={game.leave_ending()}>
+    <Icon name={icons.heart}/>
+    <h2>"Robin said yes."</h2>
+    <p>"The ring turned up on the third spoonful, without a scratch. Alby has had to sit down."</p>
+    <p class="tally">"You've earned {game.progress.total()} of {3 * recipes.size} hearts."</p>
+    <button class="primary" on.click={game.leave_ending()}>"Back to the kitchen"</button>
+  </Dialog>
+}

@@ -1,0 +1,33 @@
+import test_tabs { BrowserTab, css, role }
+import ./helpers { aim, open_game, open_order, readings, serve }
+import ./rules/cut { Cut }
+
+with test_tabs
+
+fn speech(tab: BrowserTab) -> Text { tab.texts(css(".speech p")).join("") }
+
+test "Alby is aghast at a struck ring, and delighted by a good slice" {
+  tab = open_game()
+  open_order(tab, "Honeycomb")
+  expect tab.is_visible(role(:img, "Alby, looking nervous"))
+  aim(tab, Cut { swing: 45, tilt: 55 })
+  serve(tab)
+  expect tab.is_visible(role(:img, "Alby, looking aghast"))
+    and speech(tab).starts_with("Was that a clink?")
+  tab.click("Try again")
+  aim(tab, Cut { swing: -45, tilt: 55, slide: 3 })
+  serve(tab)
+  expect tab.is_visible(role(:img, "Alby, looking delighted"))
+    and tab.count(css(".speech .earned")) == 2
+}
+
+test "the chef gives a hint, and then the angle, but only for this order" {
+  tab = open_game()
+  open_order(tab, "Hexagon")
+  tab.click("Hint")
+  expect speech(tab).starts_with("Six sides need all six faces.")
+  tab.click("Set the angle")
+  expect readings(tab) == "55°, 45°, 24 mm"
+  open_order(tab, "Oval")
+  expect speech(tab).starts_with("Robin will be here") and tab.is_visible("Hint")
+}
