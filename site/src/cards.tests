@@ -1,4 +1,4 @@
-import test_tabs { wait }
+import test_tabs { BrowserTab, wait }
 import ./helpers {
   aim, captions, card_color, current_order, open_game, open_order, readings, serve, verdict,
 }
@@ -23,9 +23,9 @@ test "the preview shows the layers and the cherry that the blade goes through" {
   aim(tab, Cut { tilt: 90 })
   expect card_color(tab, "#slice", 0, -26) == strawberry
   expect card_color(tab, "#slice", 0, 0) == vanilla
-  expect card_color(tab, "#slice", 0, 17) == caramel
-  expect card_color(tab, "#slice", 0, 28) == cherry
-  expect card_color(tab, "#slice", 15, 28) is none
+  expect card_color(tab, "#slice", 0, 24) == caramel
+  expect card_color(tab, "#slice", 0, 37) == cherry
+  expect card_color(tab, "#slice", 15, 37) is none
 }
 
 // A circle and an oval of the same area, whose axes are as 1 to 1.39, share 81% of what they cover.
@@ -89,7 +89,21 @@ test "the heart has two lobes, a notch and a point" {
   tab = open_game()
   open_order(tab, "Heart")
   expect captions(tab)[0] == "Curved, in cherry"
-  lobes_notch_point = [(-18.0, 30.0), (18.0, 30.0), (0.0, 36.0), (0.0, -36.0), (18.0, -36.0)]
+  lobes_notch_point = [(-15.0, 27.0), (15.0, 27.0), (0.0, 27.0), (0.0, -36.0), (18.0, -36.0)]
   colors = lobes_notch_point.map(((x, y)) => card_color(tab, "#request", x, y))
   expect colors == [some(cherry), cherry, none, cherry, none]
+}
+
+// A top corner's triangle points down, and a bottom corner's points up.
+test "a served slice is turned the same way up as the request" {
+  tab = open_game()
+  open_order(tab, "Triangle")
+  aim(tab, Cut { swing: 45, tilt: 55, slide: -40 })
+  expect points_down(tab, "#request") and not points_down(tab, "#slice")
+  serve(tab)
+  expect points_down(tab, "#slice")
+}
+
+fn points_down(tab: BrowserTab, card: Str) -> Bool {
+  card_color(tab, card, 0, -35) is not none and card_color(tab, card, 0, 35) is none
 }

@@ -2,7 +2,7 @@
 import browser
 import ../rules/order { Order, Slice }
 import ../rules/shape { Shape, outline }
-import ../rules/space { Spot, circle_around, spot }
+import ../rules/space { Spot, spot }
 import ./colors { color_of, shadow, white }
 import ./pen { Pen, begin_circle, fill_with, stroke_with }
 import ./section { begin_shape, paint_face }
@@ -27,23 +27,30 @@ pub fn paint_request(pen: Pen, order: Order) {
 // As `matched` goes from 0 to 1, the slice is laid the same way up as the request, whose dashed
 // outline appears over it.
 pub fn paint_slice(pen: Pen, order: Order, slice: Slice, matched: F64) {
-  (center, radius) = bounds(outline(slice.face, :whole_face))
-  scale = reach / max(radius, bounds(order.request).1)
-  turn = F64(slice.fit.degrees).to_radians() * matched
-  flip = if slice.fit.is_flipped and matched > 0.5 { -1.0 } else { 1.0 }
-  pen.scale(scale, scale)
+  (center, radius) = framing(order, slice)
+  scale = reach / radius
   pen.save()
-  pen.rotate(turn)
+  begin_circle(pen, spot(0, 0), card_width / 2 - 1)
+  pen.clip()
+  pen.scale(scale, scale)
+  turn = F64(slice.fit.degrees) * matched
+  flip = if slice.fit.is_flipped and matched > 0.5 { -1.0 } else { 1.0 }
+  pen.rotate(turn.to_radians())
   pen.scale(flip, 1)
   pen.translate(-center.x, -center.y)
   paint_face(pen, slice, order.recipe.ring)
+  if matched == 1.0 and slice.found.pieces > 0 { paint_stencil(pen, order.request, slice, scale) }
   paint_outline(pen, slice.shape, scale)
   pen.restore()
-  if matched == 1.0 and slice.found.pieces > 0 {
-    offset = slice.shape.center() - center
-    place = spot(offset.x * flip, offset.y).rotate(spot(turn.cos(), turn.sin()))
-    paint_stencil(pen, order.request, place, slice.shape.area(), scale)
-  }
+}
+
+// The part of the face to show. It's never drawn larger than the request, so a small slice looks
+// small. For an order that's about one flavor, it's that flavor and a little of what's around it.
+fn framing(order: Order, slice: Slice) -> (Spot, F64) {
+  is_close_up = order.recipe.subject != :whole_face and slice.found.pieces > 0
+  (center, radius) =
+    bounds(if is_close_up { slice.shape } else { outline(slice.face, :whole_face) })
+  (center, max(radius, bounds(order.request).1) * if is_close_up { 1.1 } else { 1.0 })
 }
 
 // Each corner of a polygon has a dot, so that even the smallest side can be counted.
@@ -58,17 +65,23 @@ fn paint_outline(pen: Pen, shape: Shape, scale: F64) {
 }
 
 // Draws the request at the size and place at which it was compared.
-fn paint_stencil(pen: Pen, request: Shape, place: Spot, area: F64, scale: F64) {
-  growth = (area / request.area()).sqrt()
-  pen.translate(place.x, place.y)
-  pen.scale(growth, growth)
+fn paint_stencil(pen: Pen, request: Shape, slice: Slice, scale: F64) {
+  growth = (slice.shape.area() / request.area()).sqrt()
+  pen.save()
+  pen.translate(slice.shape.center().x, slice.shape.center().y)
+  pen.scale(if slice.fit.is_flipped { -growth } else { growth }, growth)
+  pen.rotate(-F64(slice.fit.degrees).to_radians())
   pen.translate(-request.center().x, -request.center().y)
   unit = 1 / (scale * growth)
   begin_shape(pen, request)
   pen.set_line_dash([2.2 * unit, 2.6 * unit])
   stroke_with(pen, white.css(), 1.9 * unit)
   stroke_with(pen, "#1766b8", 1.0 * unit)
-  pen.set_line_dash(List<F64>())
+  pen.restore()
 }
 
-fn bounds(shape: Shape) -> (Spot, F64) { circle_around(shape.edges().map(edge => edge.from)) }
+// A circle around the shape's center of gravity that holds it, however it's turned.
+fn bounds(shape: Shape) -> (Spot, F64) {
+  center = shape.center()
+  (center, shape.edges().map(edge => (edge.from - center).length()).max() else 0.0)
+}

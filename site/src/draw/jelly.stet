@@ -27,7 +27,7 @@ pub fn paint_jelly(
   paint_creases(pen, camera, mesh, side, is_near: false)
   paint_contents(pen, camera, mesh.fruit, side, ring)
   for facet in facets {
-    if camera.sees(facet.normal) { paint_facet(pen, camera, facet, 0.3 + 0.45 * firmness) }
+    if camera.sees(facet.normal) { paint_facet(pen, camera, facet, 0.3 + 0.25 * firmness) }
   }
 
   paint_creases(pen, camera, mesh, side, is_near: true)
