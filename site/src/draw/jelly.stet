@@ -3,7 +3,7 @@ import browser
 import ../rules/pudding { Flavor }
 import ../rules/ring { Ring }
 import ../rules/solid { Ball }
-import ../rules/space { Frame, Point, Spot, Wall, polar, spot }
+import ../rules/space { Frame, Point, Spot, Wall, convex_hull, polar, spot }
 import ./camera { Camera }
 import ./colors { Color, color_of, diamond, gold, shadow, white }
 import ./mesh { Facet, Fruit, Mesh, keep_within }
@@ -111,21 +111,6 @@ pub fn fill_as_ball(pen: Pen, center: Spot, radius: F64, color: Color) {
   shading.add_color_stop(1, color.mix(shadow, 0.4).css())
   pen.fill_style = shading
   pen.fill()
-}
-
-fn convex_hull(spots: [Spot]) -> List<Spot> {
-  sorted = spots.sorted_by(at => (at.x, at.y))
-  lower_chain(sorted) + lower_chain(sorted.reversed())
-}
-
-fn lower_chain(sorted: [Spot]) -> List<Spot> {
-  var chain = List<Spot>()
-  for next in sorted {
-    while chain is [.., a, b] and (b - a).cross(next - a) <= 0.0 { _ = chain.pop() }
-    chain.push(next)
-  }
-
-  chain
 }
 
 pub fn paint_ring(pen: Pen, camera: Camera, ring: Ring) {

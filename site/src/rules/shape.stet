@@ -1,7 +1,7 @@
 // The outline of a face, or of one flavor in it, and what can be counted on that outline.
 import ./pudding { Face, Flavor }
 import ./solid { Edge, area_of }
-import ./space { Spot, hair, spot }
+import ./space { Spot, convex_hull, hair, spot }
 
 // The two sides of an edge are compared this far from it.
 const probe = 1e-7
@@ -143,4 +143,28 @@ pub fn Shape.sides(self) -> Int? { (try @corners()).size }
 fn is_bend(edge: Edge, next: Edge) -> Bool {
   heading = (edge.to - edge.from).normalize_or_zero()
   (heading - (next.to - next.from).normalize_or_zero()).length() > speck
+}
+
+// How many times the outer edge dips well inside its convex hull. A heart has one notch. It's too
+// small to count for much of the area, but it's what makes the shape a heart.
+pub fn Shape.notches(self) -> Int {
+  least_depth = @area().abs().sqrt() / 20
+  rims = @loops.filter(edges => area_of(edges) > 0.0)
+  rims.sum(rim => dips(rim.map(edge => edge.from)).count(depth => depth >= least_depth))
+}
+
+// How far a loop strays from each side of its convex hull.
+fn dips(corners: [Spot]) -> List<F64> {
+  hull = convex_hull(corners)
+  List.filled_by(hull.size, i => {
+    (from, to) = (hull[i], hull[(i + 1) % hull.size])
+    heading = (to - from).normalize_or_zero()
+    var at = corners.find(from) else panic("a hull's corners come from its loop"), deepest = 0.0
+    while corners[at] != to {
+      deepest = max(deepest, heading.cross(corners[at] - from))
+      at = (at + 1) % corners.size
+    }
+
+    deepest
+  })
 }

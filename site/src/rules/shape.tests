@@ -42,12 +42,13 @@ test "a hollow is a hole, until it breaks through the edge" {
   expect window.area().is_near(10_000 - pi * 15 * 15, 1)
   expect window.center().x.is_near(-30 * pi * 225 / (10_000 - pi * 225), 0.01)
   bitten = cut_of(pierced, Cut { tilt: 90 })
-  expect (bitten.sides(), bitten.holes()) == (none, 0)
+  expect (bitten.sides(), bitten.holes(), bitten.notches()) == (none, 0, 1)
 }
 
 test "blocks that overlap, or share a face, have one outline" {
   cross = Pudding { mold: [box(100, 40, 40), box(40, 100, 40), box(100, 40, 40)], layers: stripes }
   shape = cut_of(cross, Cut { tilt: 90 })
+  expect shape.notches() == 4
   expect shape.sides() == 12 and shape.area().is_near(6400, 1e-6)
 }
 

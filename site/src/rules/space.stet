@@ -33,6 +33,24 @@ pub fn circle_around(spots: [Spot]) -> (Spot, F64) {
   (center, spots.map(each => (each - center).length()).max() else 1.0)
 }
 
+// The corners of the smallest convex polygon that holds these spots, counterclockwise.
+pub fn convex_hull(spots: [Spot]) -> List<Spot> {
+  sorted = spots.sorted_by(at => (at.x, at.y))
+  lower_chain(sorted) + lower_chain(sorted.reversed())
+}
+
+// This leaves out the last spot, which begins the other chain.
+fn lower_chain(sorted: [Spot]) -> List<Spot> {
+  var chain = List<Spot>()
+  for next in sorted {
+    while chain is [.., a, b] and (b - a).cross(next - a) <= 0.0 { _ = chain.pop() }
+    chain.push(next)
+  }
+
+  _ = chain.pop()
+  chain
+}
+
 // A plane with an inside and an outside. Its normal has length 1, and points outward.
 pub data Wall { normal: Point, offset: F64 }
 

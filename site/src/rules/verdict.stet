@@ -8,14 +8,20 @@ pub const pass_marks = [88, 93, 97]
 pub type Hearts = Int where 0 <= it <= 3
 
 // `sides` is none for anything but a polygon. The area is in square millimeters.
-pub data Measures { pieces: Int, holes: Int, sides: Int?, area: Size }
+pub data Measures { pieces: Int, holes: Int, notches: Int, sides: Int?, area: Size }
 
 pub fn measure(shape: Shape) -> Measures {
   claim result.sides == shape.sides()
   claim result.pieces == shape.pieces() and result.holes == shape.holes()
 
   area = shape.area().round().to_int_clamped(0, 1_000_000)
-  Measures { pieces: shape.pieces(), holes: shape.holes(), sides: shape.sides(), area }
+  Measures {
+    pieces: shape.pieces(),
+    holes: shape.holes(),
+    notches: shape.notches(),
+    sides: shape.sides(),
+    area,
+  }
 }
 
 pub type Verdict =
@@ -24,6 +30,7 @@ pub type Verdict =
   | wrong_pieces
   | wrong_holes
   | wrong_sides
+  | wrong_notches
   | too_small
   | unlike
   | accepted(Hearts)
@@ -37,7 +44,8 @@ pub fn decide(touches_ring: Bool, found: Measures, wanted: Measures, likeness: P
     and found.pieces != 0
     and found.holes == wanted.holes
     and found.sides == wanted.sides
-    and 3 * found.area >= wanted.area
+    and found.notches == wanted.notches
+    and 2 * found.area >= wanted.area
     and likeness >= 88
   claim (result == :struck_ring) == touches_ring
   claim (result is :accepted(_)) == (is_right and not touches_ring)
@@ -50,7 +58,8 @@ pub fn decide(touches_ring: Bool, found: Measures, wanted: Measures, likeness: P
   if found.pieces != wanted.pieces { return :wrong_pieces }
   if found.holes != wanted.holes { return :wrong_holes }
   if found.sides != wanted.sides { return :wrong_sides }
-  if 3 * found.area < wanted.area { return :too_small }
+  if found.notches != wanted.notches { return :wrong_notches }
+  if 2 * found.area < wanted.area { return :too_small }
   hearts = pass_marks.count(mark => likeness >= mark)
   if hearts == 0 { :unlike } else { :accepted(hearts) }
 }

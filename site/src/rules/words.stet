@@ -31,7 +31,8 @@ pub fn explain(order: Order, slice: Slice) -> Text {
       (none, some(needs)) => "It has a curve, and needs {needs} straight sides."
       (_, none) => "It's all straight sides, and should be curved."
     }
-    :too_small => "It's too small: under a third of the request's area."
+    :wrong_notches => "Its edge has {notches(found)}, and should have {notches(wanted)}."
+    :too_small => "It's too small: under half of the request's area."
     :unlike => "It needs to be {pass_marks[0]}% alike to pass."
     :accepted(3) => "That's worth all three hearts."
     :accepted(hearts) => "That passes. Another heart takes {pass_marks[hearts]}%."
@@ -42,13 +43,17 @@ fn holes(measures: Measures) -> Text {
   if measures.holes == 0 { "no holes" } else { measures.holes.with_noun("hole", "holes") }
 }
 
+fn notches(measures: Measures) -> Text {
+  if measures.notches == 0 { "no notches" } else { measures.notches.with_noun("notch", "notches") }
+}
+
 pub table reaction(verdict: Verdict) -> Str {
   :struck_ring                  => "Was that a clink? Please tell me that wasn't a clink."
   :nothing_there                => "It's very minimal. I had hoped that there'd be something to look at."
   :wrong_pieces or :wrong_holes => "That's a different thing altogether. Is there another pudding?"
   :wrong_sides                  => "Robin will count the sides. Robin always counts."
   :too_small                    => "Robin will think that I'm stingy. A little more?"
-  :unlike                       => "If I squint, I can almost… no. No, I can't."
+  :unlike or :wrong_notches     => "If I squint, I can almost… no. No, I can't."
   :accepted(1)                  => "It's a bit wonky, but then so am I. Thank you!"
   :accepted(2)                  => "Oh, that's lovely. I can nearly breathe again."
   :accepted(_)                  => "It's perfect. I may cry into it."

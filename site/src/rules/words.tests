@@ -23,9 +23,16 @@ expect said("Locket", Cut { tilt: 90, swing: 45 })
 expect said("Locket", Cut { slide: 20 }) == "4 sides, 1 hole. It needs to be 88% alike to pass."
 
 expect said("Triangle", Cut { swing: 45, tilt: 55, slide: 80 })
-  == "3 sides. It's too small: under a third of the request's area."
+  == "3 sides. It's too small: under half of the request's area."
 
 expect said("Oval", Cut { tilt: 35, slide: 4 }).ends_with("That passes. Another heart takes 97%.")
 
 expect said("Honeycomb", Cut { swing: 45, tilt: 55 })
   == "6 sides. The blade touched the ring, so the shape doesn't matter."
+
+// These two cover 88% of the heart, but nobody would take them for one.
+expect said("Heart", Cut { swing: 120, tilt: 20, slide: -24 })
+  == "Curved. Its edge has no notches, and should have 1 notch."
+
+expect said("Heart", Cut { swing: 40, tilt: 70, slide: -16 })
+  .ends_with("notches, and should have 1 notch.")
