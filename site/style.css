@@ -69,6 +69,9 @@ nav {
 .order:not(.by-eye) + .by-eye { margin-inline-start: 10px; }
 .order[aria-current] { box-shadow: inset 0 0 0 1.5px var(--rose); }
 
+.order > svg { width: 1.2em; height: 1.2em; }
+.order small { color: var(--faint); font-size: 10px; line-height: 1; }
+
 .hearts,
 .hearts span {
   display: inline-flex;
@@ -276,6 +279,7 @@ dialog {
   stroke: none;
 }
 
+.ending .actions { width: 100%; }
 .ending h2 { font-size: 2.2rem; }
 .tally { color: var(--gold); }
 

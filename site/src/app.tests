@@ -18,4 +18,6 @@ test "the whole evening can be played, from the oval to the answer" {
 
   expect tab.is_visible("Robin said yes.")
   expect tab.texts(css(".tally")) == ["You've earned 35 of 36 hearts."]
+  tab.click("Surprise me")
+  expect current_order(tab) == "Chef's surprise, 0 served" and not tab.is_visible("Robin said yes.")
 }

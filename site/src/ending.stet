@@ -10,6 +10,10 @@ pub view Ending() {
     <h2>"Robin said yes."</h2>
     <p>"The ring turned up on the third spoonful, without a scratch. Alby has had to sit down."</p>
     <p class="tally">"You've earned {game.progress.total()} of {3 * recipes.size} hearts."</p>
-    <button class="primary" on.click={game.leave_ending()}>"Back to the kitchen"</button>
+    <p>"They'll be back every anniversary, and the chef has no end of surprises."</p>
+    <div class="actions">
+      <button on.click={game.leave_ending()}>"Close"</button>
+      <button class="primary" on.click={game.open_surprise()}>"Surprise me"</button>
+    </div>
   </Dialog>
 }

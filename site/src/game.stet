@@ -5,7 +5,8 @@ import ./draw/motion { eased }
 import ./rules/cut { Cut }
 import ./rules/menu { recipes }
 import ./rules/order { Order }
-import ./rules/progress { Progress }
+import ./rules/progress { Progress, Ticket }
+import ./rules/surprise { surprise }
 import ./rules/round { Round }
 
 // The verdict waits for the halves to part, and everything has come to rest a while after that.
@@ -16,9 +17,8 @@ pub type Phase = aiming | parting | revealed
 
 live saved = storage.slot("pudding", Progress {})
 
-// The position on the menu of the order that's being played.
-pub var number = @saved.value.first_unserved() else 0
-pub var round = round_of(@number)
+pub var ticket = @saved.value.next_ticket()
+pub var round = Round(order_for(@ticket))
 pub var angle = Angle {}
 pub var is_hint_shown = false
 pub var is_ending_shown = false
@@ -29,7 +29,7 @@ pub var seconds = 0.0
 pub live order = @round.order
 pub live recipe = @order.recipe
 
-pub live is_last = @number == recipes.size - 1
+pub live is_last = @ticket == :menu(recipes.size - 1)
 pub live hearts = @round.served?.verdict.hearts() else 0
 
 pub live phase: Phase = if @round.served is none {
@@ -61,21 +61,34 @@ task keep_time {
   }
 }
 
-fn round_of(position: Int) -> Round {
-  Round(Order.of(recipes[position]) else panic("the menu's tests check that each order is safe"))
+fn order_for(wanted: Ticket) -> Order {
+  match wanted {
+    :menu(position) =>
+      Order.of(recipes[position]) else panic("the menu's tests check that each order is safe")
+    :surprise(number) => surprise(number)
+  }
 }
 
-pub fn open(position: Int) {
+pub fn open(wanted: Ticket) {
   glide.stop()
-  @number = position
-  @round = round_of(position)
+  @ticket = wanted
+  @round = Round(order_for(wanted))
   @angle = Angle {}
   @is_hint_shown = false
   @seconds = 0.0
 }
 
 pub fn open_next() {
-  if @is_last { @is_ending_shown = true } else { open(@number + 1) }
+  match @ticket {
+    :menu(_) if @is_last => @is_ending_shown = true
+    :menu(position) => open(:menu(position + 1))
+    :surprise(_) => open_surprise()
+  }
+}
+
+pub fn open_surprise() {
+  leave_ending()
+  open(@saved.value.next_surprise())
 }
 
 pub fn leave_ending() { @is_ending_shown = false }
@@ -92,8 +105,8 @@ pub fn serve() {
   @round.serve()
   @seconds = 0.0
   @progress_before_cut = @saved.value
-  (name, won) = (@recipe.name, @hearts)
-  if won > 0 { @saved.change(it => it.record(name, won)) }
+  (passed, won) = (@ticket, @hearts)
+  if won > 0 { @saved.change(it => it.pass(passed, won)) }
 }
 
 pub fn try_again() {

@@ -11,15 +11,25 @@ pub view MenuBar() {
       <button
         class="plain order"
         class.by-eye={recipe.ring is not none}
-        aria-current={if game.number == number { "step" } else { none }}
+        aria-current={if game.ticket == :menu(number) { "step" } else { none }}
         aria-label="{recipe.name}, {hearts.with_noun("heart", "hearts")}"
         title={recipe.name}
-        on.click={game.open(number)}
+        on.click={game.open(:menu(number))}
       >
         "{number + 1}"
         <HeartRow hearts={hearts}/>
       </button>
     }
+    <button
+      class="plain order by-eye"
+      aria-current={if game.ticket is :surprise(_) { "step" } else { none }}
+      aria-label="Chef's surprise, {game.progress.surprises} served"
+      title="Chef's surprise"
+      on.click={game.open_surprise()}
+    >
+      <Icon name={icons.infinity}/>
+      <small>"{game.progress.surprises}"</small>
+    </button>
   </nav>
 }
 

@@ -1,5 +1,6 @@
 import test_tabs { css, open_blank_tab, wait }
-import ./helpers { aim, current_order, open_game, open_order, readings, serve }
+import ./rules/surprise { surprise }
+import ./helpers { aim, captions, current_order, open_game, open_order, readings, serve }
 import ./rules/cut { Cut }
 
 with test_tabs
@@ -43,4 +44,19 @@ test "a save that can't be read starts the evening over" {
   tab.store(:local, "pudding", `{"best":{"Oval":9}}`)
   tab.visit("/")
   expect current_order(tab) == "Oval, 0 hearts"
+}
+
+test "a surprise counts once, however often it's served, and another follows it" {
+  tab = open_game()
+  tab.click("Chef's surprise, 0 served")
+  aim(tab, surprise(1).recipe.chefs_cut)
+  serve(tab)
+  tab.click("Try again")
+  serve(tab)
+  expect captions(tab)[1].ends_with("100% alike")
+  tab.click("Next order")
+  expect current_order(tab) == "Chef's surprise, 1 served"
+  aim(tab, surprise(2).recipe.chefs_cut)
+  serve(tab)
+  expect current_order(tab) == "Chef's surprise, 2 served"
 }

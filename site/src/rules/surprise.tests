@@ -1,0 +1,16 @@
+import ./model
+
+test "every surprise can be won, and has its ring inside the pudding" (number: u16) {
+  order = surprise(number)
+  expect order.slice(order.recipe.chefs_cut).verdict == :accepted(3)
+  expect order.recipe.plea.contains("{order.request.sides() else 0} sides")
+  ring = order.recipe.ring else panic("a surprise always has a ring")
+  for place in ring.band.frame().circle(18, 12) + ring.stone.frame().circle(6, 12) {
+    expect model.flavor_in(order.recipe.pudding, place) is some(flavor) and flavor != :cherry
+  }
+}
+
+test "the first surprises have every number of sides from three to eight" {
+  sides = List.filled_by(40, i => surprise(i + 1).request.sides() else 0)
+  expect Set.of(sides).size == 6 and sides.all(count => 3 <= count <= 8)
+}
