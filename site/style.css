@@ -265,6 +265,11 @@ dialog {
   color: var(--cream);
 }
 
+.tools { display: flex; }
+.how-to { font-size: 0.92rem; }
+.how-to h2 { outline: none; }
+.how-to ul { margin-block: 0; }
+
 .ending {
   justify-items: center;
   padding: 32px;

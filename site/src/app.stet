@@ -4,14 +4,16 @@ import ./controls { Controls }
 import ./menu_bar { MenuBar }
 import ./ending { Ending }
 import ./game
+import ./help { Help, press_key }
 import ./suitor { Suitor }
 import ./stage { Stage }
 
 view Page() {
-  <div class="table dark">
+  <div class="table dark" on.keydown={press_key(event)}>
     <header>
       <h1>"A Heart " <em>"in the"</em> " Pudding"</h1>
       <MenuBar/>
+      <div class="tools"><Help/></div>
     </header>
     <main>
       <Suitor/>

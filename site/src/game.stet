@@ -117,6 +117,7 @@ pub fn try_again() {
 
 // The viewer can't get under the plate, or lean back past the top.
 pub fn turn_plate(right: F64, down: F64) {
+  if @phase != :aiming { return }
   glide.stop()
   @angle = Angle { yaw: @angle.yaw - right, pitch: (@angle.pitch + down).clamp(0.0, 90.0) }
 }

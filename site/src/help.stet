@@ -1,0 +1,63 @@
+// How to play, and the keys.
+import icons { Icon }
+import widgets/dialog { Dialog }
+import widgets/shortcuts { Command, Listener }
+import ./game
+import ./rules/verdict { pass_marks }
+
+// Each press of a key turns the plate by this many degrees.
+const turn_step = 10.0
+
+type Action = turn(right: F64, down: F64) | edge_on | face_on | cut | help
+
+const commands: List<Command<Action>> = [
+  Command { id: :turn(-turn_step, 0), label: "Turn the plate left", keys: "a" },
+  Command { id: :turn(turn_step, 0), label: "Turn the plate right", keys: "d" },
+  Command { id: :turn(0, turn_step), label: "Look from higher", keys: "w" },
+  Command { id: :turn(0, -turn_step), label: "Look from lower", keys: "s" },
+  Command { id: :edge_on, label: "See the blade edge on", keys: "e" },
+  Command { id: :face_on, label: "See the blade face on", keys: "f" },
+  Command { id: :cut, label: "Cut", keys: "c" },
+  Command { id: :help, label: "How to play", keys: "?" },
+]
+
+var listener = Listener()
+var is_open = false
+
+pub fn press_key(event: KeyEvent) {
+  chosen = @listener.press(event, commands) else return
+  match chosen {
+    :turn(right, down) => game.turn_plate(right, down)
+    :edge_on => game.look_along_blade()
+    :face_on => game.face_blade()
+    :cut => game.serve()
+    :help => @is_open = true
+  }
+}
+
+pub view Help() {
+  <button class="ghost icon" aria-label="How to play" on.click={@is_open = true}>
+    <Icon name={icons.circle_question_mark}/>
+  </button>
+  if @is_open {
+    <Dialog class="how-to" aria-label="How to play" on.close={@is_open = false}>
+      <h2 tabindex="-1" autofocus>"How to play"</h2>
+      <p>
+        "You get one flat cut. Place the blade so that the face it exposes is the shape that Alby asks for. It can be any way up."
+      </p>
+      <ul>
+        <li>
+          "A slice needs exactly the right number of sides, pieces, holes and notches, and at least half the area."
+        </li>
+        <li>
+          "It earns a heart at {pass_marks[0]}% alike, two at {pass_marks[1]}% and three at {pass_marks[2]}%."
+        </li>
+        <li>
+          "From order 7 there's no preview, and a cut that touches the ring fails. Look edge on to check that it's clear."
+        </li>
+      </ul>
+      <shortcuts.Sheet commands={commands}/>
+      <button class="primary" on.click={@is_open = false}>"Back to the pudding"</button>
+    </Dialog>
+  }
+}

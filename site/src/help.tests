@@ -1,0 +1,30 @@
+import test_tabs { css, role, wait }
+import ./helpers { open_game, readings, stage_color }
+
+with test_tabs
+
+test "the game can be played from the keyboard" {
+  tab = open_game()
+  for _ in 0..7 { tab.press("w") }
+  wait(50ms)
+
+  // From above, the cherry on top is in the middle, just beside the knob.
+  expect stage_color(tab, -6, 0).g < 100
+  tab.focus("Tilt")
+  for _ in 0..30 { tab.press("right") }
+  expect readings(tab) == "38°, 90°, 24 mm"
+  tab.press("c")
+  wait(4s)
+  expect tab.is_focused("Next order")
+  tab.press("enter")
+  expect tab.texts(css(".speech h2")) == ["Triangle"]
+}
+
+test "keys that are pressed while the help is open don't cut the pudding" {
+  tab = open_game()
+  tab.press("?")
+  expect tab.is_visible(role(:dialog, "How to play"))
+  tab.press("c")
+  tab.press("escape")
+  expect tab.count(role(:dialog)) == 0 and tab.is_enabled("Tilt")
+}
