@@ -266,6 +266,7 @@ dialog {
 }
 
 .tools { display: flex; }
+.tools button[aria-pressed]:not(:hover) { background: none; }
 .how-to { font-size: 0.92rem; }
 .how-to h2 { outline: none; }
 .how-to ul { margin-block: 0; }

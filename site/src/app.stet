@@ -6,6 +6,7 @@ import ./ending { Ending }
 import ./game
 import ./help { Help, press_key }
 import ./suitor { Suitor }
+import ./sound { Sound }
 import ./stage { Stage }
 
 view Page() {
@@ -13,7 +14,7 @@ view Page() {
     <header>
       <h1>"A Heart " <em>"in the"</em> " Pudding"</h1>
       <MenuBar/>
-      <div class="tools"><Help/></div>
+      <div class="tools"><Sound/><Help/></div>
     </header>
     <main>
       <Suitor/>
