@@ -35,8 +35,19 @@ header {
   gap: 8px 20px;
 }
 
+hgroup {
+  display: block;
+  margin-inline-end: auto;
+}
+
+hgroup p {
+  margin: 0;
+  color: var(--faint);
+  font-size: 0.85rem;
+}
+
 h1 {
-  margin: 0 auto 0 0;
+  margin: 0;
   font-size: 1.7rem;
   font-weight: 600;
 }
@@ -269,7 +280,9 @@ dialog {
 .tools button[aria-pressed]:not(:hover) { background: none; }
 .how-to { font-size: 0.92rem; }
 .how-to h2 { outline: none; }
-.how-to ul { margin-block: 0; }
+.how-to ul { margin-block: 0 12px; }
+.how-to li + li { margin-top: 4px; }
+dialog p { color: inherit; }
 
 .ending {
   justify-items: center;
@@ -291,7 +304,16 @@ dialog {
 
 @media (max-width: 860px) {
   .table { padding: 10px 12px 20px; }
+  header { gap: 6px 0; }
   h1 { font-size: 1.3rem; }
+  hgroup p { font-size: 0.75rem; }
+  .cards { gap: 4px 8px; }
+  .cards figure { padding: 5px 4px; }
+  .cards canvas { width: 100px; }
+  #verdict { font-size: 0.8rem; }
+  .stage footer p { display: none; }
+  .controls { gap: 8px; }
+  .dials { padding-block: 2px; }
 
   nav {
     order: 1;
@@ -311,7 +333,7 @@ dialog {
   main {
     flex: none;
     grid-template: "suitor" "cards" "stage" "controls" / minmax(0, 1fr);
-    gap: 8px;
+    gap: 6px;
     width: min(100%, 520px);
     margin-inline: auto;
   }

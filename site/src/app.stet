@@ -12,7 +12,10 @@ import ./stage { Stage }
 view Page() {
   <div class="table dark" on.keydown={press_key(event)}>
     <header>
-      <h1>"A Heart " <em>"in the"</em> " Pudding"</h1>
+      <hgroup>
+        <h1>"A Heart " <em>"in the"</em> " Pudding"</h1>
+        <p>"One flat cut. Make the slice match the order."</p>
+      </hgroup>
       <MenuBar/>
       <div class="tools"><Sound/><Help/></div>
     </header>

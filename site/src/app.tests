@@ -1,5 +1,5 @@
-import test_tabs { css }
-import ./helpers { aim, current_order, open_game, serve }
+import test_tabs { css, open_blank_tab, wait }
+import ./helpers { aim, current_order, open_game, open_order, serve }
 import ./rules/menu { recipes }
 
 with test_tabs
@@ -20,4 +20,37 @@ test "the whole evening can be played, from the oval to the answer" {
   expect tab.texts(css(".tally")) == ["You've earned 35 of 36 hearts."]
   tab.click("Surprise me")
   expect current_order(tab) == "Chef's surprise, 0 served" and not tab.is_visible("Robin said yes.")
+}
+
+test "a double click on Next order doesn't cut the next pudding" {
+  tab = open_game()
+  aim(tab, recipes[0].chefs_cut)
+  serve(tab)
+  tab.double_click("Next order")
+  expect current_order(tab) == "Triangle, 0 hearts" and tab.is_enabled("Tilt")
+}
+
+test "with reduced motion, the verdict comes at once" {
+  tab = open_blank_tab()
+  tab.set_reduced_motion(true)
+  tab.visit("/")
+  tab.click("Cut")
+  wait(100ms)
+  expect tab.is_visible("Try again")
+}
+
+test "on a phone nothing spills sideways, and the cards and the sliders share a screen" {
+  tab = open_game()
+  tab.resize(360, 640)
+  for name in ["Oval", "Locket"] {
+    open_order(tab, name)
+    expect not tab.overflows_horizontally(css("html, figure, .actions button"))
+    (cards, dials) = (tab.bounding_box(css(".cards")), tab.bounding_box(css(".dials")))
+    expect dials.y + dials.height - cards.y < 640.0
+  }
+}
+
+test "nothing that's pressed at random breaks the page" {
+  set_time_limit(120s)
+  open_game().run_random_steps(60)
 }

@@ -7,7 +7,7 @@ import ../rules/ring { Ring }
 import ../rules/space { Frame, Spot, Wall, point, polar, spot }
 import ./camera { Angle, Camera }
 import ./handles { Handle, blade_radius, slide_heading }
-import ./jelly { paint_jelly }
+import ./jelly { paint_jelly, paint_ring }
 import ./mesh { Mesh }
 import ./pen { Pen, begin_circle, begin_polygon, fill_with, stroke_with, trace_line }
 
@@ -33,12 +33,16 @@ pub fn paint_aiming(pen: Pen, scene: Scene) {
   paint_jelly(pen, camera, scene.mesh, far_side, scene.ring)
   paint_blade(pen, camera, wall, scene.mesh.floor)
   if scene.preview is some(slice) {
-    pen.global_alpha = 0.85
+    pen.global_alpha = 0.65
     paint_face_in_place(pen, camera, slice, scene.ring)
     pen.global_alpha = 1
   }
 
   paint_jelly(pen, camera, scene.mesh, far_side.flipped(), scene.ring)
+
+  // The ring glints through whatever is in front of it, so that it's never lost from sight.
+  pen.global_alpha = 0.5
+  if scene.ring is some(ring) { paint_ring(pen, camera, ring) }
   pen.restore()
 }
 
@@ -50,11 +54,14 @@ pub fn paint_plate(pen: Pen, camera: Camera, height: F64) {
     rim = List.filled_by(144, i => {
       degrees = 2.5 * F64(i)
       scallop = 2.4 * (degrees * 12).to_radians().sin().abs()
-      camera.project(top.place(polar(plate_radius * radius + scallop, degrees), height: -drop))
+      camera.project(top.place(polar(plate_radius * radius + scallop, degrees), height: -drop - 1))
     })
 
     begin_polygon(pen, rim)
     fill_with(pen, color)
+
+    // This gives the plate some thickness when it's seen from the side.
+    stroke_with(pen, color, 2)
   }
 
   begin_polygon(pen, top.circle(plate_radius - 8, 72).map(place => camera.project(place)))
