@@ -49,11 +49,7 @@ pub view Controls() {
           <Icon name={icons.chef_hat}/>
           if game.is_hint_shown { "Set the angle" } else { "Hint" }
         </button>
-        <button
-          class="primary"
-          aria-disabled={game.phase == :parting}
-          on.click={game.serve()}
-        >
+        <button class="primary" aria-disabled={game.phase == :parting} on.click={game.serve()}>
           <Icon name={icons.slice}/>"Cut"
         </button>
       }

@@ -47,12 +47,14 @@ pub live shown = if @phase == :parting and not @order.has_preview() { none } els
 var progress_before_cut = Progress {}
 pub live progress = if @phase == :parting { @progress_before_cut } else { @saved.value }
 
-task keep_time {
-  run while @seconds < rest_time
+task set_first_pudding_down { restart_clock() }
 
-  if prefers_stillness() { @seconds = rest_time }
+action restart_clock() {
+  restart if running
+
+  @seconds = if prefers_stillness() { rest_time } else { 0.0 }
   var last_frame = await Window.next_frame()
-  loop {
+  while @seconds < rest_time {
     now = await Window.next_frame()
 
     // A hidden tab gets no frames, so a long gap counts as a short one.
@@ -75,7 +77,7 @@ pub fn open(wanted: Ticket) {
   @round = Round(order_for(wanted))
   @angle = Angle {}
   @is_hint_shown = false
-  @seconds = 0.0
+  restart_clock()
 }
 
 pub fn open_next() {
@@ -102,8 +104,9 @@ pub fn aim(cut: Cut) { @round.aim(cut) }
 
 pub fn serve() {
   if @phase != :aiming { return }
+  glide.stop()
   @round.serve()
-  @seconds = 0.0
+  restart_clock()
   @progress_before_cut = @saved.value
   (passed, won) = (@ticket, @hearts)
   if won > 0 { @saved.change(it => it.pass(passed, won)) }
@@ -112,7 +115,7 @@ pub fn serve() {
 pub fn try_again() {
   if @phase != :revealed { return }
   @round.try_again()
-  @seconds = 0.0
+  restart_clock()
 }
 
 // The viewer can't get under the plate, or lean back past the top.
@@ -129,6 +132,7 @@ pub fn face_blade() { glide(Angle.facing(@round.cut)) }
 action glide(to: Angle) {
   restart if running
 
+  if @phase != :aiming { return }
   from = @angle
   start = await Window.next_frame()
   var share = if prefers_stillness() { 1.0 } else { 0.0 }
