@@ -48,8 +48,7 @@ pub fn paint_slice(pen: Pen, order: Order, slice: Slice, matched: F64) {
 // small. For an order that's about one flavor, it's that flavor and a little of what's around it.
 fn framing(order: Order, slice: Slice) -> (Spot, F64) {
   is_close_up = order.recipe.subject != :whole_face and slice.found.pieces > 0
-  (center, radius) =
-    bounds(if is_close_up { slice.shape } else { outline(slice.face, :whole_face) })
+  (center, radius) = bounds(if is_close_up { slice.shape } else { slice.rim })
   (center, max(radius, bounds(order.request).1) * if is_close_up { 1.1 } else { 1.0 })
 }
 

@@ -15,9 +15,8 @@ pub fn begin_shape(pen: Pen, shape: Shape) {
 
 // The holes are left unpainted, so that whatever is behind shows through them.
 pub fn paint_face(pen: Pen, slice: Slice, ring: Ring?) {
-  whole = outline(slice.face, :whole_face)
   pen.save()
-  begin_shape(pen, whole)
+  begin_shape(pen, slice.rim)
   pen.clip(fill_rule: :evenodd)
   for patch in slice.face.patches {
     color = color_of(patch.flavor else continue).css()
@@ -29,7 +28,7 @@ pub fn paint_face(pen: Pen, slice: Slice, ring: Ring?) {
   }
 
   pen.restore()
-  begin_shape(pen, whole)
+  begin_shape(pen, slice.rim)
   stroke_with(pen, shadow.css(opacity: 0.45), 0.7)
   if ring is some(held) { paint_ring_marks(pen, slice, held) }
 }

@@ -39,8 +39,17 @@ pub fn Order.of(recipe: Recipe) -> Order? {
 // An order with a ring in it has to be judged by eye.
 pub fn Order.has_preview(self) -> Bool { @recipe.ring is none }
 
-// What a cut exposes. The shape is the part of the face that the order is about.
-pub data Slice { cut: Cut, face: Face, shape: Shape, found: Measures, fit: Fit, verdict: Verdict }
+// What a cut exposes. The rim goes around the whole face, and the shape around the part of it that
+// the order is about.
+pub data Slice {
+  cut: Cut,
+  face: Face,
+  rim: Shape,
+  shape: Shape,
+  found: Measures,
+  fit: Fit,
+  verdict: Verdict,
+}
 
 pub fn Order.slice(self, cut: Cut) -> Slice {
   claim result.cut == cut and identical(result.face, @recipe.pudding.face(cut.wall()))
@@ -56,9 +65,10 @@ pub fn Order.slice(self, cut: Cut) -> Slice {
   }
 
   face = @recipe.pudding.face(cut.wall())
-  shape = outline(face, @recipe.subject)
+  rim = outline(face, :whole_face)
+  shape = if @recipe.subject == :whole_face { rim } else { outline(face, @recipe.subject) }
   found = measure(shape)
   fit = best_fit(shape, @request)
   verdict = decide(not @recipe.is_safe(cut), found, measure(@request), fit.likeness)
-  Slice { cut, face, shape, found, fit, verdict }
+  Slice { cut, face, rim, shape, found, fit, verdict }
 }
