@@ -1,7 +1,7 @@
 import ./model { flavor_in, holds, is_steady }
 import ./order { Order }
 import ./ring { Hoop }
-import ./shape { Subject }
+import ./shape { Shape, Subject, outline }
 import ./solid { Edge }
 import ./space { Point, Spot }
 
@@ -120,6 +120,33 @@ test "so do the cuts that run along edges and through corners" {
     expect_true_section(recipe, recipe.chefs_cut)
     for swing in [0, 45, 90] {
       for tilt in [0, 45, 90] { expect_true_section(recipe, Cut { swing, tilt }) }
+    }
+  }
+}
+
+// The widest gap between the end of an edge and the start of the next.
+fn widest_gap(shape: Shape) -> F64 {
+  var widest = 0.0
+  for edges in shape.loops {
+    for i, edge in edges {
+      widest = max(widest, (edge.to - edges[(i + 1) % edges.size].from).length())
+    }
+  }
+
+  widest
+}
+
+test "outlines close up and have no false holes, even at round-numbered cuts" {
+  set_time_limit(120s)
+  for recipe in recipes {
+    can_have_holes = recipe.name is "Two of us" | "Locket" | "Crescent" | "Heart"
+    for swing in -180..180 by 15 {
+      for tilt in 0..=90 by 15 {
+        for slide in [-20, 0, 26] {
+          shape = outline(recipe.pudding.face(Cut { swing, tilt, slide }.wall()), recipe.subject)
+          expect widest_gap(shape) < 1e-3 and (can_have_holes or shape.holes() == 0)
+        }
+      }
     }
   }
 }
