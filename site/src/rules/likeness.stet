@@ -9,8 +9,8 @@ const ray_count = 360
 // Turns are tried this many degrees apart, and then one at a time around the best.
 const stride = 6
 
-// A turn or a flip has to gain this much, so that a face isn't moved for the sake of rounding.
-const worthwhile = 0.004
+// A half turn or a flip has to gain this much, so that a face isn't moved for the sake of rounding.
+const worthwhile = 0.015
 
 pub type Percent = Int where 0 <= it <= 100
 
@@ -31,7 +31,7 @@ pub fn best_fit(face: Shape, request: Shape) -> Fit {
   if flipped > plain + worthwhile {
     Fit { likeness: percent(flipped), degrees: flipped_turn, is_flipped: true }
   } else {
-    Fit { likeness: percent(plain), degrees: plain_turn }
+    Fit { likeness: percent(max(plain, flipped)), degrees: plain_turn }
   }
 }
 
@@ -40,7 +40,7 @@ fn percent(share: F64) -> Percent { (share * 100).round().to_int_clamped(0, 100)
 fn best_turn(rays: [List<Stretch>], wanted: [List<Stretch>]) -> (Int, F64) {
   var rough = 0, best = 0.0
   for degrees in -180..180 by stride {
-    score = overlap(rays, wanted, degrees) - worthwhile * F64(degrees.abs()) / 45
+    score = overlap(rays, wanted, degrees) - worthwhile * F64(degrees.abs()) / 180
     if score > best { (rough, best) = (degrees, score) }
   }
 

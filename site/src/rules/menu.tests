@@ -150,3 +150,8 @@ test "outlines close up and have no false holes, even at round-numbered cuts" {
     }
   }
 }
+
+test "a crescent that's nearly the right way up isn't flipped over" {
+  fit = order_of(moon()).slice(Cut { swing: -20, tilt: 50, slide: -2 }).fit
+  expect not fit.is_flipped and fit.degrees.abs() < 10
+}
