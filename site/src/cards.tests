@@ -1,4 +1,6 @@
 import test_tabs { BrowserTab, wait }
+import ./rules/space { polar }
+import ./rules/surprise { surprise }
 import ./helpers {
   aim, captions, card_color, current_order, open_game, open_order, readings, serve, verdict,
 }
@@ -9,6 +11,9 @@ with test_tabs
 const strawberry = (255, 132, 160)
 const vanilla = (255, 232, 178)
 const caramel = (222, 132, 44)
+const peach = (255, 184, 110)
+const gold = (255, 196, 46)
+const stencil_blue = (23, 102, 184)
 const cherry = (226, 30, 72)
 
 test "the request is drawn as an oval, about two thirds as wide as it's tall" {
@@ -106,4 +111,85 @@ test "a served slice is turned the same way up as the request" {
 
 fn points_down(tab: BrowserTab, card: Str) -> Bool {
   card_color(tab, card, 0, -35) is not none and card_color(tab, card, 0, 35) is none
+}
+
+// The places on a grid where a card shows this color, or any color. `zoom` scales the grid.
+fn places_with(
+  tab: BrowserTab,
+  card: Str,
+  color: (Int, Int, Int)?,
+  zoom: F64 = 1.0,
+) -> Set<(Int, Int)> {
+  var places = Set<(Int, Int)>()
+  for x in -40..=40 by 8 {
+    for y in -40..=40 by 8 {
+      found = card_color(tab, card, F64(x) * zoom, F64(y) * zoom)
+      if found is not none and (color is none or found == color) { places.add((x, y)) }
+    }
+  }
+
+  places
+}
+
+fn expect_alike(a: Set<(Int, Int)>, b: Set<(Int, Int)>) {
+  expect a.size > 15
+  var differences = 0
+  for place in a {
+    if not b.has(place) { differences += 1 }
+  }
+
+  for place in b {
+    if not a.has(place) { differences += 1 }
+  }
+
+  expect differences <= 2
+}
+
+fn shows_stencil(tab: BrowserTab) -> Bool {
+  [-21.0, -9.0, 4.0, 16.0].any(y => {
+    List.filled_by(90, x => F64(x) - 45).any(x => card_color(tab, "#slice", x, y) == stencil_blue)
+  })
+}
+
+test "a crescent that's cut from behind is turned to match, and hides the stencil exactly" {
+  tab = open_game()
+  open_order(tab, "Crescent")
+  aim(tab, Cut { swing: -170, tilt: 40 })
+  serve(tab)
+  expect_alike(
+    places_with(tab, "#request", peach),
+    places_with(tab, "#slice", peach, zoom: 1 / 1.1),
+  )
+  expect not shows_stencil(tab)
+}
+
+test "the stencil shows where a slice falls short" {
+  tab = open_game()
+  serve(tab)
+  expect shows_stencil(tab)
+}
+
+test "a slice that's the request's mirror image is flipped to match" {
+  tab = open_game()
+  tab.click("Chef's surprise, 0 served")
+  best = surprise(1).recipe.chefs_cut
+  aim(tab, Cut { ..best, swing: -best.swing })
+  serve(tab)
+  expect_alike(places_with(tab, "#request", none), places_with(tab, "#slice", none))
+}
+
+test "a polygon's corners are dotted" {
+  tab = open_game()
+  open_order(tab, "Triangle")
+  expect card_color(tab, "#request", 0, -44) == (255, 250, 240)
+}
+
+// The stone is 17.7 mm from the middle of this square, and the card shows 73.5 mm as 44.
+test "a cut through the ring shows it in the face" {
+  tab = open_game()
+  open_order(tab, "Honeycomb")
+  aim(tab, Cut { slide: 35 })
+  serve(tab)
+  around = List.filled_by(18, i => polar(10.6, 20 * F64(i)))
+  expect around.any(at => card_color(tab, "#slice", at.x, at.y) == gold)
 }

@@ -1,5 +1,7 @@
 import test_tabs { css, wait }
-import ./helpers { aim, drag_on_stage, open_game, point_at_stage, readings, serve, stage_color }
+import ./helpers {
+  aim, drag_on_stage, open_game, open_order, point_at_stage, readings, serve, stage_color,
+}
 import ./rules/cut { Cut }
 
 with test_tabs
@@ -87,4 +89,35 @@ test "a second finger can't take over a drag, and an interrupted one lets go" {
   tab.cancel_touch()
   drag_on_stage(tab, (98, 10), (98, 40))
   expect readings(tab) == "0°, 90°, 40 mm"
+}
+
+test "the two faces are mirror images, with the crescent upright in each" {
+  tab = open_game()
+  open_order(tab, "Crescent")
+  aim(tab, Cut { swing: -170, tilt: 40 })
+  serve(tab)
+  var fruits = List<Text>()
+  for x in -140..=140 by 3 {
+    color = stage_color(tab, F64(x), 0)
+    fruit = match (color.r, color.g, color.b) {
+      (255, 184, 110) => "peach"
+      (120, 48, 140) => "plum"
+      else => continue
+    }
+
+    if fruits.last() != fruit { fruits.push(fruit) }
+  }
+
+  // The lower half is on the left, and its crescent opens to the right as the request does.
+  expect fruits == ["peach", "plum", "peach"]
+}
+
+// From the front, the ring's stone is 13 mm to the left of the middle and 35 mm above it.
+test "the ring is drawn where it is, even behind the blade" {
+  tab = open_game()
+  open_order(tab, "Honeycomb")
+  aim(tab, Cut { tilt: 90, slide: 45 })
+  tab.click("Face on")
+  wait(1s)
+  expect stage_color(tab, -13, 35).b > stage_color(tab, 13, 35).b + 60
 }
