@@ -59,6 +59,10 @@ pub fn Order.slice(self, cut: Cut) -> Slice {
   spec touches_ring = @recipe.ring is some(ring) and ring.is_touched_by(cut.blade())
   claim (result.verdict == :struck_ring) == touches_ring
 
+  // The verdict is on this shape and this request, and on nothing else.
+  spec likeness = best_fit(result.shape, @request).likeness
+  claim result.verdict == decide(touches_ring, measure(result.shape), measure(@request), likeness)
+
   // No heart is ever given for a damaged ring, or for a polygon with a side too many or too few.
   claim if result.verdict.hearts() > 0 {
     not touches_ring and result.shape.sides() == @request.sides()
