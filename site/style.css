@@ -302,6 +302,12 @@ dialog p { color: inherit; }
 .ending h2 { font-size: 2.2rem; }
 .tally { color: var(--gold); }
 
+@media (min-width: 861px) and (max-height: 680px) {
+  .table { padding-block: 8px; }
+  main { row-gap: 8px; }
+  .cards canvas { width: 128px; }
+}
+
 @media (max-width: 860px) {
   .table { padding: 10px 12px 20px; }
   header { gap: 6px 0; }

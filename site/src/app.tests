@@ -54,3 +54,10 @@ test "nothing that's pressed at random breaks the page" {
   set_time_limit(120s)
   open_game().run_random_steps(60)
 }
+
+test "on a short laptop screen, Cut is in view without scrolling" {
+  tab = open_game()
+  tab.resize(1280, 620)
+  button = tab.bounding_box("Cut")
+  expect button.y + button.height < 620.0
+}

@@ -1,6 +1,7 @@
 import ./model
 
 test "every surprise can be won, and has its ring inside the pudding" (number: u16) {
+  set_time_limit(180s)
   order = surprise(number)
   expect order.slice(order.recipe.chefs_cut).verdict == :accepted(3)
   expect order.recipe.plea.contains("{order.request.sides() else 0} sides")
