@@ -80,6 +80,15 @@ test "a perfect hexagon through the ring earns nothing" {
   expect current_order(tab) == "Honeycomb, 0 hearts" and not tab.is_visible("Next order")
 }
 
+test "a star that's right to within a hair earns all three hearts" {
+  tab = open_game()
+  open_order(tab, "Star")
+  aim(tab, Cut { tilt: 50, swing: 111 })
+  expect captions(tab)[1] == "10 sides · 100% alike"
+  serve(tab)
+  expect captions(tab)[1] == "10 sides · 100% alike" and current_order(tab) == "Star, 3 hearts"
+}
+
 test "a hole in the pudding is a hole in the request and in the slice" {
   tab = open_game()
   open_order(tab, "Locket")

@@ -4,6 +4,7 @@ import ./ring { Hoop }
 import ./shape { Shape, Subject, outline }
 import ./solid { Edge }
 import ./space { Point, Spot }
+import ./verdict { Verdict }
 
 type Number = Int where 0 <= it < 12
 
@@ -155,3 +156,22 @@ test "a crescent that's nearly the right way up isn't flipped over" {
   fit = order_of(moon()).slice(Cut { swing: -20, tilt: 50, slide: -2 }).fit
   expect not fit.is_flipped and fit.degrees.abs() < 10
 }
+
+fn marks_for(recipe: Recipe, cut: Cut) -> (Int, Verdict) {
+  slice = order_of(recipe).slice(cut)
+  (slice.fit.likeness, slice.verdict)
+}
+
+// These are exactly the shapes that were requested.
+expect marks_for(star(), Cut { tilt: 50, swing: 110, slide: 5 }) == (100, :accepted(3))
+expect marks_for(triangle(), Cut { tilt: 55, swing: 45, slide: -40 }) == (100, :accepted(3))
+
+// These stars are 99.98%, 99.5%, 88.75% and 84.3% alike.
+expect marks_for(star(), Cut { tilt: 50, swing: 111 }) is (99 | 100, :accepted(3))
+expect marks_for(star(), Cut { tilt: 55, swing: 109, slide: -5 }) is (99 | 100, :accepted(3))
+expect marks_for(star(), Cut { tilt: 75, swing: 110 }) is (88 | 89, :accepted(1))
+expect marks_for(star(), Cut { tilt: 80, swing: 110 }) is (84 | 85, :unlike)
+
+// The snowflake is 98.2% alike, and the triangle 93.1%.
+expect marks_for(snowflake(), Cut { tilt: 55, swing: 137 }) is (98 | 99, :accepted(3))
+expect marks_for(triangle(), Cut { tilt: 51, swing: 46, slide: 42 }) is (93 | 94, :accepted(2))
