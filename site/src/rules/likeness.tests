@@ -1,5 +1,10 @@
+import ./cut { Cut }
+import ./likeness_model { true_likeness }
+import ./menu { recipes }
+import ./order { Order }
 import ./solid { Edge }
 import ./space { spot }
+import ./surprise { surprise }
 
 fn edges_of(corners: [Spot]) -> List<Edge> {
   List.filled_by(corners.size, i => Edge { from: corners[i], to: corners[(i + 1) % corners.size] })
@@ -45,3 +50,82 @@ test "a hole counts against a fit" {
 }
 
 expect best_fit(Shape {}, polygon(letter_l)).likeness == 0
+
+fn menu_order(name: Str) -> Order {
+  recipe = recipes.first_where(recipe => recipe.name == name) else panic("it's on the menu")
+  Order.of(recipe) else panic("it's safe")
+}
+
+test "the model agrees with likenesses that were worked out elsewhere" {
+  for (name, cut, known) in [
+    ("Star", Cut { tilt: 50, swing: 111 }, 99.98),
+    ("Star", Cut { tilt: 55, swing: 109, slide: -5 }, 99.5),
+    ("Star", Cut { tilt: 75, swing: 110 }, 88.75),
+    ("Star", Cut { tilt: 80, swing: 110 }, 84.3),
+    ("Snowflake", Cut { tilt: 55, swing: 137 }, 98.2),
+    ("Triangle", Cut { tilt: 51, swing: 46, slide: 42 }, 93.1),
+  ] {
+    order = menu_order(name)
+    expect true_likeness(order.slice(cut).shape, order.request).is_near(known, 0.05)
+  }
+}
+
+// A point is promised. Rounding to a whole percent takes half of it, and the model is good to 0.02.
+fn expect_true_likeness(order: Order, cut: Cut) {
+  slice = order.slice(cut)
+  expect F64(slice.fit.likeness).is_near(true_likeness(slice.shape, order.request), 0.97)
+}
+
+type Step = i16 where -20 <= it <= 20
+
+// Few cuts at random are much like a request, so these start from the chef's.
+data Miss { swing: Step, tilt: Step, slide: Step }
+
+fn Miss.cut_for(self, order: Order) -> Cut {
+  order.recipe.chefs_cut.nudged(swing: @swing, tilt: @tilt, slide: @slide)
+}
+
+test "on every order, a near miss is within a point of its true likeness" (miss: Miss) {
+  set_time_limit(120s)
+  for recipe in recipes {
+    order = menu_order(recipe.name)
+    expect_true_likeness(order, miss.cut_for(order))
+  }
+}
+
+test "on every order, any cut is within a point of its true likeness" (cut: Cut) {
+  set_time_limit(120s)
+  for recipe in recipes {
+    expect_true_likeness(menu_order(recipe.name), Cut { ..cut, slide: cut.slide / 2 })
+  }
+}
+
+// One way for a shape to lie. It's anything from a ten-thousandth of its size to ten times that
+// size, and its turn is in thousandths of a degree.
+data Pose { turn: Turn, is_mirrored: Bool, size: Magnitude, x: i8, y: i8 }
+type Turn = Int where 0 <= it < 360_000
+type Magnitude = Int where -40 <= it <= 10
+
+fn Pose.place(self, shape: Shape) -> Shape {
+  turn = polar(F64(10).pow(F64(@size) / 10), F64(@turn) / 1000)
+  loops = shape.loops.map(edges => {
+    corners = edges.map(edge => edge.from.rotate(turn) + spot(F64(@x), F64(@y)))
+    edges_of(if @is_mirrored { corners.map(at => spot(-at.x, at.y)).reversed() } else { corners })
+  })
+
+  Shape { loops }
+}
+
+test "each request is 100% like itself, whatever its size and whichever way it lies" (pose: Pose) {
+  for recipe in recipes {
+    request = menu_order(recipe.name).request
+    expect best_fit(pose.place(request), request).likeness == 100
+  }
+}
+
+test "a surprise's likeness is as true as the menu's" (number: u16, miss: Miss, pose: Pose) {
+  set_time_limit(180s)
+  order = surprise(number)
+  expect_true_likeness(order, miss.cut_for(order))
+  expect best_fit(pose.place(order.request), order.request).likeness == 100
+}
