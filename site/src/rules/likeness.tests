@@ -3,7 +3,7 @@ import ./likeness_model { true_likeness }
 import ./menu { recipes }
 import ./order { Order }
 import ./solid { Edge }
-import ./space { spot }
+import ./space { polar, spot }
 import ./surprise { surprise }
 
 fn edges_of(corners: [Spot]) -> List<Edge> {
@@ -49,7 +49,28 @@ test "a hole counts against a fit" {
   expect best_fit(washer, polygon(regular(90, 5))).likeness == 50
 }
 
+type HoleSize = Int where 1 <= it <= 300
+
+// Its hole has this many hundredths of the washer's own area.
+fn washer_with(hole: HoleSize) -> Shape {
+  (inner, outer) = (F64(hole).sqrt(), F64(hole + 100).sqrt())
+  Shape { loops: [edges_of(regular(120, outer)), edges_of(regular(120, inner).reversed())] }
+}
+
+// A rim that's round about the center is the hardest to measure along circles.
+test "two washers share all but the difference between their holes" (a: HoleSize, b: HoleSize) {
+  shared = F64(max(100 - (a - b).abs(), 0))
+  shown = best_fit(washer_with(a), washer_with(b)).likeness
+  expect F64(shown).is_near(100 * shared / (200 - shared), 0.75)
+}
+
 expect best_fit(Shape {}, polygon(letter_l)).likeness == 0
+
+// A speck can lose all its edges but one to rounding.
+test "an outline with no area is like nothing" {
+  stub = Shape { loops: [[Edge { from: spot(50, 0), to: spot(50, 2e-5) }]] }
+  expect best_fit(stub, polygon(letter_l)).likeness == 0
+}
 
 fn menu_order(name: Str) -> Order {
   recipe = recipes.first_where(recipe => recipe.name == name) else panic("it's on the menu")
@@ -66,14 +87,16 @@ test "the model agrees with likenesses that were worked out elsewhere" {
     ("Triangle", Cut { tilt: 51, swing: 46, slide: 42 }, 93.1),
   ] {
     order = menu_order(name)
-    expect true_likeness(order.slice(cut).shape, order.request).is_near(known, 0.05)
+    expect true_likeness(order.slice(cut).shape, order.request, 0.01).is_near(known, 0.05)
   }
 }
 
-// A point is promised. Rounding to a whole percent takes half of it, and the model is good to 0.02.
+// The number has to be less than a point out, even if the model has used all of its slack.
 fn expect_true_likeness(order: Order, cut: Cut) {
   slice = order.slice(cut)
-  expect F64(slice.fit.likeness).is_near(true_likeness(slice.shape, order.request), 0.97)
+  slack = 0.2
+  modeled = true_likeness(slice.shape, order.request, slack)
+  expect (F64(slice.fit.likeness) - modeled).abs() < 1 - slack
 }
 
 type Step = i16 where -20 <= it <= 20
@@ -97,6 +120,14 @@ test "on every order, any cut is within a point of its true likeness" (cut: Cut)
   set_time_limit(120s)
   for recipe in recipes {
     expect_true_likeness(menu_order(recipe.name), Cut { ..cut, slide: cut.slide / 2 })
+  }
+}
+
+test "a locket whose window is nearly round is within a point of its true likeness" {
+  set_time_limit(120s)
+  order = menu_order("Locket")
+  for swing in -45..=-39 {
+    for tilt in 40..=46 { expect_true_likeness(order, Cut { swing, tilt }) }
   }
 }
 

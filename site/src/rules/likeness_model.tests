@@ -3,20 +3,19 @@
 import ./shape { Shape }
 import ./space { Spot, polar, spot }
 
-// A turn is ruled out once it can't add this much to the shared area. That's 0.02 points at most.
-const tolerance = 1e-4
-
 data Side { from: Spot, to: Spot }
 
-// In percent, and not rounded.
-pub fn true_likeness(face: Shape, request: Shape) -> F64 {
+// In percent. It's never too high, and it's too low by no more than `slack`.
+pub fn true_likeness(face: Shape, request: Shape, slack: F64) -> F64 {
   if face.loops.is_empty() { return 0.0 }
   (plain, wanted) = (standardized(face), standardized(request))
   mirrored = plain.map(side => {
     Side { from: spot(-side.to.x, side.to.y), to: spot(-side.from.x, side.from.y) }
   })
 
-  shared = max(most_shared(plain, wanted), most_shared(mirrored, wanted))
+  // The likeness rises at most twice as fast as the shared area does.
+  tolerance = slack / 200
+  shared = max(most_shared(plain, wanted, tolerance), most_shared(mirrored, wanted, tolerance))
   100 * shared / (2 - shared)
 }
 
@@ -38,7 +37,7 @@ fn standardized(shape: Shape) -> List<Side> {
 }
 
 // Keeps halving each range of turns that could still hold a better one, so no peak is missed.
-fn most_shared(face: [Side], request: [Side]) -> F64 {
+fn most_shared(face: [Side], request: [Side], tolerance: F64) -> F64 {
   slope = min(steepest_change(face), steepest_change(request))
   var turns: List<F64> = [0.0], reach = 180.0, best = 0.0
   while not turns.is_empty() {
