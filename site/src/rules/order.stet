@@ -63,6 +63,9 @@ pub fn Order.slice(self, cut: Cut) -> Slice {
   spec likeness = best_fit(result.shape, @request).likeness
   claim result.verdict == decide(touches_ring, measure(result.shape), measure(@request), likeness)
 
+  // Hearts follow the number that the page is given to show.
+  claim result.fit.likeness == likeness
+
   // No heart is ever given for a damaged ring, or for a polygon with a side too many or too few.
   claim if result.verdict.hearts() > 0 {
     not touches_ring and result.shape.sides() == @request.sides()
