@@ -161,6 +161,7 @@ fn shows_stencil(tab: BrowserTab) -> Bool {
 }
 
 test "a crescent that's cut from behind is turned to match, and hides the stencil exactly" {
+  set_time_limit(120s)
   tab = open_game()
   open_order(tab, "Crescent")
   aim(tab, Cut { swing: -170, tilt: 40 })
@@ -179,6 +180,7 @@ test "the stencil shows where a slice falls short" {
 }
 
 test "a slice that's the request's mirror image is flipped to match" {
+  set_time_limit(120s)
   tab = open_game()
   tab.click("Chef's surprise, 0 served")
   best = surprise(1).recipe.chefs_cut

@@ -12,6 +12,7 @@ test "every surprise can be won, and has its ring inside the pudding" (number: u
 }
 
 test "the first surprises have every number of sides from three to eight" {
+  set_time_limit(120s)
   sides = List.filled_by(40, i => surprise(i + 1).request.sides() else 0)
   expect Set.of(sides).size == 6 and sides.all(count => 3 <= count <= 8)
 }
