@@ -6,7 +6,7 @@ import ./order { Recipe }
 import ./pudding { Layer, Pudding }
 import ./shape { outline }
 import ./solid { area_of, ball, box }
-import ./space { point }
+import ./space { Point, Wall, point }
 import ./surprise { surprise }
 import ./verdict { measure }
 
@@ -81,4 +81,88 @@ test "so does a surprise's request, and any cut through it" (number: u16, cut: C
   recipe = surprise(number).recipe
   expect_true_counts(recipe, recipe.chefs_cut)
   for slide in -90..=90 by 15 { expect_true_counts(recipe, Cut { ..cut, slide }) }
+}
+
+// Each point where three walls meet, whether they're one block's, or two blocks', or a layer's.
+fn corners_of(pudding: Pudding) -> List<Point> {
+  solids = pudding.mold + pudding.fillings.map(filling => filling.solid)
+  blocks = solids.filter_map(solid => if solid is :block(walls) { walls } else { none })
+  seams = pudding.layers.map(layer => Wall { normal: point(0, 1, 0), offset: layer.top })
+  var corners = List<Point>()
+  for i, block in blocks {
+    for other in blocks[..i + 1] {
+      for corner in meetings(block + other + seams) {
+        is_on_both = (block + other).all(wall => wall.height_of(corner) < 1e-7)
+        if is_on_both and corners.all(known => (known - corner).length() > 1e-6) {
+          corners.push(corner)
+        }
+      }
+    }
+  }
+
+  corners
+}
+
+fn meetings(walls: [Wall]) -> List<Point> {
+  var found = List<Point>()
+  for i, a in walls {
+    for j, b in walls[..i] {
+      for c in walls[..j] {
+        (bc, ca, ab) =
+          (b.normal.cross(c.normal), c.normal.cross(a.normal), a.normal.cross(b.normal))
+        volume = a.normal.dot(bc)
+        if volume.abs() > 1e-6 {
+          found.push((bc * a.offset + ca * b.offset + ab * c.offset) / volume)
+        }
+      }
+    }
+  }
+
+  found
+}
+
+// Rounding can only upset a count when the blade all but hits a corner, which a random cut never
+// does. So this finds all the cuts that the player can make within 0.0003 mm of one.
+fn grazing_cuts(pudding: Pudding) -> Set<Cut> {
+  corners = corners_of(pudding)
+  var cuts = Set<Cut>()
+  for swing in -180..180 {
+    for tilt in 0..=90 {
+      // Every swing gives the same level blade.
+      if tilt == 0 and swing != 0 { continue }
+      wall = Cut { swing, tilt, slide: 1 }.wall()
+      for corner in corners {
+        slide = wall.normal.dot(corner) / wall.offset
+        if slide.is_near(slide.round(), 3e-4) and slide.abs() < 100.5 {
+          cuts.add(Cut { swing, tilt, slide: slide.round().to_int_clamped(-100, 100) })
+        }
+      }
+    }
+  }
+
+  cuts
+}
+
+test "so does every cut that grazes a corner of a block" {
+  set_time_limit(180s)
+  recipe = recipes[each(0..recipes.size)]
+  cuts = grazing_cuts(recipe.pudding)
+  expect cuts.size > 100 or recipe.name is "Oval" | "Two of us" | "Crescent" | "Heart"
+  for cut in cuts { expect_true_counts(recipe, cut) }
+}
+
+fn counted(name: Str, cut: Cut) -> (Int, Int) {
+  recipe = recipes.first_where(recipe => recipe.name == name) else panic("it's on the menu")
+  shape = outline(recipe.pudding.face(cut.wall()), recipe.subject)
+  (shape.pieces(), shape.holes())
+}
+
+// This takes off a speck of starfruit, one of whose three edges is too short to keep.
+test "a speck that has lost an edge is neither a piece nor a hole" {
+  expect counted("Star", Cut { swing: -140, tilt: 14, slide: 41 }) == (0, 0)
+}
+
+// The blade goes exactly through the point where an edge of each tetrahedron crosses the other's.
+test "two pieces that only touch at a point are two pieces" {
+  expect counted("Snowflake", Cut { swing: 60, tilt: 60, slide: 42 }) == (2, 0)
 }

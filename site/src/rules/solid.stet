@@ -113,4 +113,9 @@ pub fn Solid.section(self, cut: Wall, within: [Wall] = []) -> List<Edge> {
 
 fn lies_on(wall: Wall, place: Point) -> Bool { wall.height_of(place).abs() <= hair }
 
-pub fn area_of(edges: [Edge]) -> F64 { edges.sum(edge => edge.from.cross(edge.to)) / 2 }
+// It's measured from the loop's own start. From the origin, a gap that rounding has left in a
+// speck's outline would count for far more than the speck does, and could make a hole of it.
+pub fn area_of(edges: [Edge]) -> F64 {
+  start = (edges.first() else return 0.0).from
+  edges.sum(edge => (edge.from - start).cross(edge.to - start)) / 2
+}
