@@ -12,14 +12,16 @@ pub type Slide = Int where -100 <= it <= 100
 
 pub data Cut { swing: Swing = 0, tilt: Tilt = 0, slide: Slide = 0 }
 
-// The length of a blade's normal, give or take rounding.
+// The length of a blade's normal, give or take 1 for rounding.
 const normal_length = 10_000
 
 pub type Component = Int where -normal_length <= it <= normal_length
+pub type Offset = Int where -100 * normal_length <= it <= 100 * normal_length
 
 // The plane of the points p for which (x, y, z) · p = offset. It's in whole numbers so that the
 // test against the ring has no rounding errors, and can be proved.
-pub data Blade { x: Component, y: Component, z: Component, offset: i32 }
+pub data Blade { x: Component, y: Component, z: Component, offset: Offset }
+  where 9999 * 9999 <= x * x + y * y + z * z <= 10_001 * 10_001
 
 pub fn Cut.blade(self) -> Blade {
   (swing, tilt) = (F64(@swing).to_radians(), F64(@tilt).to_radians())
@@ -27,7 +29,7 @@ pub fn Cut.blade(self) -> Blade {
     x: component(tilt.sin() * swing.sin()),
     y: component(tilt.cos()),
     z: component(tilt.sin() * swing.cos()),
-    offset: i32(@slide * normal_length),
+    offset: @slide * normal_length,
   }
 }
 
@@ -35,11 +37,17 @@ fn component(share: F64) -> Component {
   (share * F64(normal_length)).round().to_int_clamped(-normal_length, normal_length)
 }
 
-// The same plane as the blade, with the lower half of the pudding inside it.
+// The wall that's cut along, with the lower half of the pudding inside it.
 pub fn Cut.wall(self) -> Wall {
-  blade = @blade()
-  normal = point(F64(blade.x), F64(blade.y), F64(blade.z))
-  Wall { normal: normal / normal.length(), offset: F64(blade.offset) / normal.length() }
+  claim identical(result, @blade().wall())
+
+  @blade().wall()
+}
+
+// cut_proof.stet proves that this is the same plane.
+pub fn Blade.wall(self) -> Wall {
+  length = F64(@x * @x + @y * @y + @z * @z).sqrt()
+  Wall { normal: point(F64(@x), F64(@y), F64(@z)) / length, offset: F64(@offset) / length }
 }
 
 // The cut that's this far from this one. Swing goes round, and the others stop at their ends.

@@ -12,3 +12,14 @@ test "the wall that's cut along is the blade that's tested against the ring" (cu
     expect level.is_near(F64(blade.offset), 1e-6)
   }
 }
+
+// The proof takes a blade's length from its type, which is only checked as the blade is made.
+test "every swing and tilt makes a blade, which slides by the millimeter" {
+  for swing in -180..=180 {
+    for tilt in 0..=90 {
+      wall = Cut { swing, tilt, slide: 100 }.wall()
+      expect wall.offset.is_near(100, 0.01)
+      expect wall.normal.y.acos().to_degrees().is_near(F64(tilt), 0.01)
+    }
+  }
+}

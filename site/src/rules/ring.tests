@@ -1,4 +1,5 @@
 import ./cut { Cut }
+import ./menu { recipes }
 
 // This ring stands on its edge, facing the front. Its band spans -18 to 18 in x and y, and its
 // stone's top is at 26.
@@ -30,6 +31,21 @@ test "a touch agrees with a walk around the ring" (center: Place, axis: Axis, cu
     (low, high) = span(hoop, slid.wall())
     if low <= 0.0 <= high { expect hoop.is_touched_by(slid.blade()) }
     if low > 0.01 or high < -0.01 { expect not hoop.is_touched_by(slid.blade()) }
+  }
+}
+
+test "an order's ring is struck just when the wall goes through its band or its stone" (cut: Cut) {
+  for recipe in recipes {
+    ring = recipe.ring else continue
+    for slide in -70..=70 by 2 {
+      slid = Cut { ..cut, slide }
+      spans = [ring.band, ring.stone].map(hoop => span(hoop, slid.wall()))
+      if spans.any(((low, high)) => low <= 0.0 <= high) { expect not recipe.is_safe(slid) }
+      if spans.all(((low, high)) => low > 0.01 or high < -0.01) { expect recipe.is_safe(slid) }
+
+      // The player is never shown gold in a slice that was let off.
+      if recipe.is_safe(slid) { expect ring.marks_on(slid.wall()).is_empty() }
+    }
   }
 }
 
