@@ -9,6 +9,9 @@ import ./suitor { Suitor }
 import ./sound { Sound }
 import ./stage { Stage }
 
+// Nothing else can write to the browser's storage, so saved hearts only come from a round.
+claim never uses Storage.set except [game.save_hearts, sound.toggle_sound]
+
 view Page() {
   <div class="table dark" on.keydown={press_key(event)}>
     <header>

@@ -4,10 +4,9 @@ import ./draw/camera { Angle }
 import ./draw/motion { eased }
 import ./rules/cut { Cut }
 import ./rules/menu { recipes }
-import ./rules/order { Order }
-import ./rules/progress { Progress, Ticket }
-import ./rules/surprise { surprise }
+import ./rules/progress { Progress }
 import ./rules/round { Round }
+import ./rules/ticket { Ticket }
 
 // The verdict waits for the halves to part, and everything has come to rest a while after that.
 pub const reveal_time = 1.3
@@ -15,10 +14,9 @@ const rest_time = 3.4
 
 pub type Phase = aiming | parting | revealed
 
-live saved = storage.slot("pudding", Progress {})
+live saved = storage.slot("pudding", Progress())
 
-pub var ticket = @saved.value.next_ticket()
-pub var round = Round(order_for(@ticket))
+pub var round = Round(@saved.value.next_ticket())
 pub var angle = Angle {}
 pub var is_hint_shown = false
 pub var is_ending_shown = false
@@ -26,11 +24,12 @@ pub var is_ending_shown = false
 // The seconds since the pudding was set down or cut, which stop at `rest_time`.
 pub var seconds = 0.0
 
+pub live ticket = @round.ticket
 pub live order = @round.order
 pub live recipe = @order.recipe
 
 pub live is_last = @ticket == :menu(recipes.size - 1)
-pub live hearts = @round.served?.verdict.hearts() else 0
+pub live hearts = @round.hearts()
 
 pub live phase: Phase = if @round.served is none {
   :aiming
@@ -44,7 +43,7 @@ pub live phase: Phase = if @round.served is none {
 pub live shown = if @phase == :parting and not @order.has_preview() { none } else { @round.shown() }
 
 // Hearts are saved as soon as they're won, but showing them then would give the verdict away.
-var progress_before_cut = Progress {}
+var progress_before_cut = Progress()
 pub live progress = if @phase == :parting { @progress_before_cut } else { @saved.value }
 
 task set_first_pudding_down { restart_clock() }
@@ -63,18 +62,9 @@ action restart_clock() {
   }
 }
 
-fn order_for(wanted: Ticket) -> Order {
-  match wanted {
-    :menu(position) =>
-      Order.of(recipes[position]) else panic("the menu's tests check that each order is safe")
-    :surprise(number) => surprise(number)
-  }
-}
-
 pub fn open(wanted: Ticket) {
   glide.stop()
-  @ticket = wanted
-  @round = Round(order_for(wanted))
+  @round = Round(wanted)
   @angle = Angle {}
   @is_hint_shown = false
   restart_clock()
@@ -108,8 +98,12 @@ pub fn serve() {
   @round.serve()
   restart_clock()
   @progress_before_cut = @saved.value
-  (passed, won) = (@ticket, @hearts)
-  if won > 0 { @saved.change(it => it.pass(passed, won)) }
+  if @hearts > 0 { save_hearts() }
+}
+
+fn save_hearts() {
+  played = @round
+  @saved.change(it => it.credit(played))
 }
 
 pub fn try_again() {

@@ -44,6 +44,8 @@ fn play(note: Note) {
   tone.stop(start + note.length)
 }
 
+fn toggle_sound() { @is_muted.set(not @is_muted.value) }
+
 pub view Sound() {
   task follow_cut {
     restart on game.phase
@@ -60,7 +62,7 @@ pub view Sound() {
     class="ghost icon"
     aria-label="Sound"
     aria-pressed={not @is_muted.value}
-    on.click={@is_muted.set(not @is_muted.value)}
+    on.click={toggle_sound()}
   >
     <Icon name={if @is_muted.value { icons.volume_x } else { icons.volume_2 }}/>
   </button>

@@ -1,12 +1,22 @@
 // What the player has earned, as it's kept between visits.
 import json { Json }
 import ./menu { recipes }
+import ./round { Round }
+import ./ticket { Ticket }
 import ./verdict { Hearts }
 
 // `best` has the most hearts that each order on the menu has earned, by its name. The chef's
 // surprises are taken in turn, so a count of those that were passed is enough.
-pub data Progress { best: Map<Text, Hearts> = Map(), surprises: u32 = 0 }
+pub type Progress { best: Map<Text, Hearts> = Map(), pub readonly surprises: u32 = 0 }
+  // Nothing that's been earned is ever taken away, even under a name that has left the menu.
+  claim every method { @surprises >= old @surprises }
+  claim every method {
+    every name, hearts in old @best { @hearts_for(name) >= hearts }
+  }
+
 pub Progress is Json
+
+pub fn Progress.new() -> Progress { Progress {} }
 
 pub fn Progress.hearts_for(self, name: Str) -> Hearts { @best.get(name) else 0 }
 
@@ -20,9 +30,6 @@ fn Progress.record(edit self, name: Str, hearts: Hearts) {
 
 pub fn Progress.total(self) -> Int { recipes.sum(recipe => @hearts_for(recipe.name)) }
 
-// An order's position on the menu, or a surprise's number, which starts at 1.
-pub type Ticket = menu(Int) | surprise(Int)
-
 pub fn Progress.next_surprise(self) -> Ticket { :surprise(Int(@surprises) + 1) }
 
 // The first order that hasn't been passed.
@@ -30,8 +37,25 @@ pub fn Progress.next_ticket(self) -> Ticket {
   :menu(recipes.find_where(recipe => @hearts_for(recipe.name) == 0) else return @next_surprise())
 }
 
-pub fn Progress.pass(edit self, ticket: Ticket, hearts: Hearts) {
-  match ticket {
+// Adds what a round has earned. The fields are private, so there's no other way to gain hearts.
+pub fn Progress.credit(edit self, round: Round) {
+  // The round's own order keeps its best try, and no other order gains or loses anything.
+  claim every position, recipe in recipes {
+    had = (old self).hearts_for(recipe.name)
+    earned = if round.ticket == :menu(position) { round.hearts() } else { 0 }
+    @hearts_for(recipe.name) == max(had, earned)
+  }
+
+  claim @surprises
+    == if round.ticket is :surprise(number) and round.hearts() > 0 {
+      max(old @surprises, u32.of(number) else 0)
+    } else {
+      old @surprises
+    }
+
+  hearts = round.hearts()
+  if hearts == 0 { return }
+  match round.ticket {
     :menu(position) => @record(recipes[position].name, hearts)
     :surprise(number) => @surprises = max(@surprises, u32.of(number) else @surprises)
   }

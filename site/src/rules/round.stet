@@ -1,15 +1,29 @@
 // One order, from the moment that it's placed. The player aims, cuts, and may then try again.
 import ./cut { Cut }
 import ./order { Order, Slice }
+import ./ticket { Ticket }
+import ./verdict { Hearts }
 
 // The blade starts a little off level, so that each control visibly does something.
 pub const opening_cut = Cut { swing: 90, tilt: 8, slide: 24 }
 
-pub type Round { pub readonly order: Order, pub readonly cut: Cut, pub readonly served: Slice? }
+pub type Round {
+  pub readonly ticket: Ticket,
+  pub readonly order: Order,
+  pub readonly cut: Cut,
+  pub readonly served: Slice?,
+}
+  // The ticket says where hearts are saved, so it's always the one for the order that's played.
+  claim identical(@order, @ticket.order())
   // What's served is always what this order's rules make of the blade where it stands.
   claim if @served is some(slice) { identical(slice, @order.slice(@cut)) }
+  claim every method { @ticket == old @ticket }
 
-pub fn Round.new(order: Order) -> Round { Round { order, cut: opening_cut, served: none } }
+pub fn Round.new(ticket: Ticket) -> Round {
+  claim result.ticket == ticket and result.served is none
+
+  Round { ticket, order: ticket.order(), cut: opening_cut, served: none }
+}
 
 // Once the pudding is cut, the blade stays where it is.
 pub fn Round.aim(edit self, cut: Cut) {
@@ -26,6 +40,13 @@ pub fn Round.serve(edit self) {
 
 // The blade is left in place, since the next try is usually a small correction.
 pub fn Round.try_again(edit self) { @served = none }
+
+// A preview earns nothing, however good it is.
+pub fn Round.hearts(self) -> Hearts {
+  claim result == if @served is none { 0 } else { @ticket.order().slice(@cut).verdict.hearts() }
+
+  @served?.verdict.hearts() else 0
+}
 
 // The slice that the player may see.
 pub fn Round.shown(self) -> Slice? {

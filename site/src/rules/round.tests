@@ -1,6 +1,6 @@
 import ./menu { recipes }
 
-fn round_of(number: Size) -> Round { Round(Order.of(recipes[number]) else panic("it's safe")) }
+fn round_of(number: Size) -> Round { Round(:menu(number)) }
 
 test "no order is won by leaving the blade where it starts" {
   for number in 0..recipes.size {

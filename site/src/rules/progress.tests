@@ -1,0 +1,41 @@
+import json
+import ./cut { Cut }
+import ./surprise { surprise }
+
+fn served(ticket: Ticket, cut: Cut) -> Round {
+  var round = Round(ticket)
+  round.aim(cut)
+  round.serve()
+  round
+}
+
+test "a save from before rounds had tickets is read, and written back the same" {
+  text = `{"best":{"Oval":2,"Hexagon":3},"surprises":4}`
+  progress = json.decode<Progress>(text)
+  expect progress.total() == 5 and progress.next_ticket() == :menu(1)
+  expect progress.next_surprise() == :surprise(5) and json.encode(progress) == text
+}
+
+test "a perfect preview earns nothing until it's cut" {
+  var round = Round(:menu(0)), progress = Progress()
+  round.aim(recipes[0].chefs_cut)
+  progress.credit(round)
+  expect progress == Progress()
+  round.serve()
+  progress.credit(round)
+  expect progress.hearts_for("Oval") == 3 and progress.total() == 3
+}
+
+test "once every order is passed, a visit starts at the next surprise" {
+  var progress = Progress()
+  for position, recipe in recipes {
+    expect progress.next_ticket() == :menu(position)
+    progress.credit(served(:menu(position), recipe.chefs_cut))
+  }
+
+  expect progress.total() == 36 and progress.next_ticket() == :surprise(1)
+  progress.credit(served(:surprise(1), Cut { slide: 100 }))
+  expect progress.next_ticket() == :surprise(1)
+  progress.credit(served(:surprise(1), surprise(1).recipe.chefs_cut))
+  expect progress.total() == 36 and progress.next_ticket() == :surprise(2)
+}
