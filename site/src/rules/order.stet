@@ -54,6 +54,7 @@ pub data Slice {
 pub fn Order.slice(self, cut: Cut) -> Slice {
   claim result.cut == cut and identical(result.face, @recipe.pudding.face(cut.wall()))
   claim identical(result.shape, outline(result.face, @recipe.subject))
+  claim identical(result.rim, outline(result.face, :whole_face))
 
   // A cut that touches the ring always fails, and no other cut is blamed for it.
   spec touches_ring = @recipe.ring is some(ring) and ring.is_touched_by(cut.blade())
@@ -63,8 +64,8 @@ pub fn Order.slice(self, cut: Cut) -> Slice {
   spec likeness = best_fit(result.shape, @request).likeness
   claim result.verdict == decide(touches_ring, measure(result.shape), measure(@request), likeness)
 
-  // Hearts follow the number that the page is given to show.
-  claim result.fit.likeness == likeness
+  // Hearts follow the numbers that the page is given to show.
+  claim result.fit.likeness == likeness and result.found == measure(result.shape)
 
   // No heart is ever given for a damaged ring, or for a polygon with a side too many or too few.
   claim if result.verdict.hearts() > 0 {

@@ -11,7 +11,7 @@ pub type Hearts = Int where 0 <= it <= 3
 pub data Measures { pieces: Int, holes: Int, notches: Int, sides: Int?, area: Size }
 
 pub fn measure(shape: Shape) -> Measures {
-  claim result.sides == shape.sides()
+  claim result.sides == shape.sides() and result.notches == shape.notches()
   claim result.pieces == shape.pieces() and result.holes == shape.holes()
 
   area = shape.area().round().to_int_clamped(0, 1_000_000)
