@@ -1,6 +1,12 @@
 import test_tabs { BrowserTab, wait }
-import ./rules/space { polar }
+import ./draw/colors { color_of }
+import ./rules/menu { recipes }
+import ./rules/model { flavor_in }
+import ./rules/shape { Shape }
+import ./rules/space { polar, spot }
 import ./rules/surprise { surprise }
+import ./rules/pudding { Flavor }
+import ./rules/ticket { Ticket }
 import ./helpers {
   aim, captions, card_color, current_order, open_game, open_order, readings, serve, verdict,
 }
@@ -203,4 +209,42 @@ test "a cut through the ring shows it in the face" {
   serve(tab)
   around = List.filled_by(18, i => polar(10.6, 20 * F64(i)))
   expect around.any(at => card_color(tab, "#slice", at.x, at.y) == gold)
+}
+
+fn reach_of(shape: Shape) -> F64 {
+  shape.edges().map(edge => (edge.from - shape.center()).length()).max() else 0.0
+}
+
+// The rules' tests stop at the face that's worked out. This goes on to the pixels that are painted.
+test "the preview of a slanting cut has the solid pudding's colors, spot by spot" {
+  set_time_limit(180s)
+  tab = open_game()
+  for (position, cut) in [
+    (0, Cut { swing: -20, tilt: 70, slide: 12 }),
+    (2, Cut { swing: 70, tilt: 35, slide: 10 }),
+    (4, Cut { swing: -10, tilt: 62, slide: 6 }),
+  ] {
+    open_order(tab, recipes[position].name)
+    aim(tab, cut)
+    order = Ticket.menu(position).order()
+    (pudding, rim, frame) = (order.recipe.pudding, order.slice(cut).rim, cut.wall().frame())
+    millimeters = max(reach_of(rim), reach_of(order.request)) / 44
+    var seen = Set<Flavor?>()
+    for x in -36..=36 by 9 {
+      for y in -36..=36 by 9 {
+        at = rim.center() + spot(F64(x), F64(y)) * millimeters
+        flavor = flavor_in(pudding, frame.place(at))
+
+        // The outline and its dots are painted over whatever is near them.
+        around = List.filled_by(12, i => at + polar(2.5 * millimeters, 30 * F64(i)))
+        if around.any(near => flavor_in(pudding, frame.place(near)) != flavor) { continue }
+        seen.add(flavor)
+        painted = card_color(tab, "#slice", F64(x), F64(y))
+        expect painted.map(((r, g, b)) => "rgb({r} {g} {b} / {1.0})")
+          == flavor.map(each => color_of(each).css())
+      }
+    }
+
+    expect seen.size >= 3
+  }
 }
