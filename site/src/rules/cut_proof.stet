@@ -1,6 +1,6 @@
 // The proof that the wall which is cut along is the blade which is tested against the ring.
 import ./cut { Blade }
-import ./space { Point, Wall, point }
+import ./space { Point }
 
 // Every pudding is well inside this box.
 spec fn is_on_table(place: Point) -> Bool {
@@ -23,20 +23,9 @@ pub proof fn wall_is_blade(blade: Blade, place: Point) {
   claim (blade.wall().height_of(place) - height_above(blade, place)).abs() <= 1e-9
 
   root_is_bounded(blade.x * blade.x + blade.y * blade.y + blade.z * blade.z)
-  divide_first(F64(blade.x), F64(blade.y), F64(blade.z), F64(blade.offset), length_of(blade), place)
 }
 
 proof fn root_is_bounded(square: Int) {
   require 9999 * 9999 <= square <= 10_001 * 10_001
   claim 9000.0 <= F64(square).sqrt() <= 11_000.0
-}
-
-// Dividing each term by the length rounds hardly any differently from dividing their sum.
-proof fn divide_first(x: F64, y: F64, z: F64, offset: F64, length: F64, place: Point) {
-  require x.abs() <= 1e4, y.abs() <= 1e4, z.abs() <= 1e4, offset.abs() <= 1e6
-  require 9000.0 <= length <= 11_000.0, is_on_table(place)
-
-  spec wall = Wall { normal: point(x, y, z) / length, offset: offset / length }
-  spec height = (x * place.x + y * place.y + z * place.z - offset) / length
-  claim (wall.height_of(place) - height).abs() <= 1e-9
 }

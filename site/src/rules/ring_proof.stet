@@ -43,6 +43,8 @@ pub proof fn no_touch_is_overlooked(ring: Ring, blade: Blade, hoop: Hoop, speck:
   circle_is_in_reach(hoop, blade, speck.along, speck.scale)
   thickness_is_in_reach(hoop, blade, speck.within, speck.scale)
   normal = normal_of(blade)
+
+  // The speck is on the blade, so its two steps make up the gap between the blade and the center.
   prove hoop.gap(blade) * speck.scale + dot(normal, speck.along) + dot(normal, speck.within) == 0
   add_reaches(hoop.gap(blade), hoop.circle_reach(blade), hoop.thickness_reach(blade), speck.scale)
 }
