@@ -1,6 +1,6 @@
 import test_tabs { css, wait }
 import ./helpers {
-  aim, drag_on_stage, open_game, open_order, point_at_stage, readings, serve, stage_color,
+  aim, drag_on_stage, open_game, open_order, point_at_stage, readings, serve, stage_color, verdict,
 }
 import ./rules/cut { Cut }
 
@@ -43,6 +43,22 @@ test "the halves part, and each shows the face" {
   tab.click("Try again")
   wait(2s)
   expect stage_color(tab, 0, 50).a > 200
+}
+
+// The first blade slides under the pudding, and the second passes a corner that the tunnel has
+// taken away. Only the plates of two halves reach out to 135 mm.
+test "a blade that meets nothing but a hollow leaves the pudding whole" {
+  tab = open_game()
+  for (name, cut) in [
+    ("Two of us", Cut { slide: -40 }),
+    ("Locket", Cut { swing: -75, tilt: 4, slide: 69 }),
+  ] {
+    open_order(tab, name)
+    aim(tab, cut)
+    serve(tab)
+    expect verdict(tab) == "The blade misses the pudding."
+    expect stage_color(tab, -135, 0).a == 0 and stage_color(tab, 135, 0).a == 0
+  }
 }
 
 test "a second click on Cut doesn't skip the verdict" {
