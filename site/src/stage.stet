@@ -27,9 +27,7 @@ live motion = if game.phase == :aiming { jiggle(game.seconds) } else { game.seco
 
 fn paint_stage(pen: Pen) {
   ring = game.recipe.ring
-
-  // A blade that misses leaves nothing to part.
-  if game.round.served is some(slice) and not slice.face.patches.is_empty() {
+  if game.round.served is some(slice) and not slice.is_miss() {
     paint_parting(pen, @mesh, ring, slice, game.angle, game.seconds)
     paint_confetti(pen, 14 * slice.verdict.hearts(), game.seconds - game.reveal_time)
   } else {

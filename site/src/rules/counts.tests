@@ -2,7 +2,7 @@
 import ./counts_model { Counts, true_counts }
 import ./cut { Cut }
 import ./menu { recipes }
-import ./order { Recipe }
+import ./order { Order, Recipe }
 import ./pudding { Layer, Pudding }
 import ./shape { outline }
 import ./solid { area_of, ball, box }
@@ -81,6 +81,24 @@ test "so does a surprise's request, and any cut through it" (number: u16, cut: C
   recipe = surprise(number).recipe
   expect_true_counts(recipe, recipe.chefs_cut)
   for slide in -90..=90 by 15 { expect_true_counts(recipe, Cut { ..cut, slide }) }
+}
+
+// The blade slides in from each end, so the last miss and the first hit are both tried.
+test "a cut is a miss just when the model finds no pudding on the blade" (aim: Cut) {
+  set_time_limit(120s)
+  for recipe in recipes {
+    order = Order.of(recipe) else panic("the menu's orders are safe")
+    for step in [i16(-1), 1] {
+      var cut = Cut { ..aim, slide: -100 * step }
+      while order.slice(cut).is_miss() { cut = cut.nudged(slide: step) }
+      expect meets_pudding(recipe, cut)
+      expect cut.slide.abs() == 100 or not meets_pudding(recipe, cut.nudged(slide: -step))
+    }
+  }
+}
+
+fn meets_pudding(recipe: Recipe, cut: Cut) -> Bool {
+  true_counts(recipe.pudding, :whole_face, cut.wall()).0.pieces > 0
 }
 
 // Each point where three walls meet, whether they're one block's, or two blocks', or a layer's.

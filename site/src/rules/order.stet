@@ -51,6 +51,9 @@ pub data Slice {
   verdict: Verdict,
 }
 
+// A blade that exposes no pudding leaves nothing to part.
+pub fn Slice.is_miss(self) -> Bool { @face.patches.is_empty() }
+
 pub fn Order.slice(self, cut: Cut) -> Slice {
   claim result.cut == cut and identical(result.face, @recipe.pudding.face(cut.wall()))
   claim identical(result.shape, outline(result.face, @recipe.subject))
