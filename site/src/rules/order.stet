@@ -51,8 +51,8 @@ pub data Slice {
   verdict: Verdict,
 }
 
-// A blade that exposes no pudding leaves nothing to part.
-pub fn Slice.is_miss(self) -> Bool { @face.patches.is_empty() }
+// A blade that exposes no pudding leaves nothing to part, even if it goes through a hollow.
+pub fn Slice.is_miss(self) -> Bool { @rim.pieces() == 0 }
 
 pub fn Order.slice(self, cut: Cut) -> Slice {
   claim result.cut == cut and identical(result.face, @recipe.pudding.face(cut.wall()))
