@@ -137,3 +137,13 @@ test "the ring is drawn where it is, even behind the blade" {
   wait(1s)
   expect stage_color(tab, -13, 35).b > stage_color(tab, 13, 35).b + 60
 }
+
+// The stone is the only blue thing here. These are its places in the left half and in the right.
+test "a cut through the very middle of the ring leaves it in just one half" {
+  tab = open_game()
+  open_order(tab, "Honeycomb")
+  aim(tab, Cut { slide: 16 })
+  serve(tab)
+  colors = [stage_color(tab, -66, -8), stage_color(tab, 89, -11.5)]
+  expect colors.count(color => color.b > color.r) == 1
+}
