@@ -81,7 +81,7 @@ fn paint_contents(pen: Pen, camera: Camera, fruits: [Fruit], side: Wall, ring: R
     }
   }
 
-  if ring is some(held) and side.height_of(held.band.center.point()) <= 0.0 {
+  if ring is some(held) and held.stays_with(side) {
     items.push((camera.nearness(held.band.center.point()), :ring(held)))
   }
 

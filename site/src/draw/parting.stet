@@ -85,7 +85,7 @@ fn paint_half(
 
   // A ring that was struck is left standing out of the face.
   held = ring else return
-  if slice.verdict == :struck_ring and half.wall.height_of(held.band.center.point()) <= 0.0 {
+  if slice.verdict == :struck_ring and held.stays_with(half.wall) {
     paint_ring(pen, camera, held)
   }
 }

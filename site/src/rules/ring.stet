@@ -81,6 +81,9 @@ fn root_above(square: Int) -> Int {
   square.isqrt() + 1
 }
 
+// Whether the ring stays with the half that's inside this wall. It's only for drawing.
+pub fn Ring.stays_with(self, half: Wall) -> Bool { half.height_of(@band.center.point()) <= 0.0 }
+
 // Where a cut goes through the ring, as circles in the cut's frame. They're only for drawing, and
 // take the band to be a close string of beads.
 pub fn Ring.marks_on(self, cut: Wall) -> List<List<Spot>> {

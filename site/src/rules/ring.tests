@@ -53,3 +53,17 @@ test "the stone is within the ring's reach" (axis: Axis) {
   stone = Ring(Place { x: 0, y: 0, z: 0 }, axis).stone
   expect stone.center.point().length() + F64(stone.thickness) <= ring_reach
 }
+
+// With no slide, every blade goes exactly through the middle of the standing ring.
+test "a ring stays with just one half, which is the one that it's in if it's missed" (aim: Cut) {
+  for ring in [standing] + recipes.filter_map(recipe => recipe.ring) {
+    for slide in -100..=100 {
+      cut = Cut { ..aim, slide }
+      is_in_lower = ring.stays_with(cut.wall())
+      expect is_in_lower != ring.stays_with(cut.wall().flipped())
+      if not ring.is_touched_by(cut.blade()) {
+        expect is_in_lower == (span(ring.stone, cut.wall()).1 < 0.0)
+      }
+    }
+  }
+}
