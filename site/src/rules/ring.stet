@@ -82,7 +82,13 @@ fn root_above(square: Int) -> Int {
 }
 
 // Whether the ring stays with the half that's inside this wall. It's only for drawing.
-pub fn Ring.stays_with(self, half: Wall) -> Bool { half.height_of(@band.center.point()) <= 0.0 }
+pub fn Ring.stays_with(self, half: Wall) -> Bool {
+  height = half.height_of(@band.center.point())
+  if height != 0.0 { return height < 0.0 }
+
+  // The two halves' normals are opposite, so this holds for just one of them.
+  (half.normal.y, half.normal.x, half.normal.z) > (0.0, 0.0, 0.0)
+}
 
 // Where a cut goes through the ring, as circles in the cut's frame. They're only for drawing, and
 // take the band to be a close string of beads.
