@@ -147,3 +147,18 @@ test "a cut through the very middle of the ring leaves it in just one half" {
   colors = [stage_color(tab, -66, -8), stage_color(tab, 89, -11.5)]
   expect colors.count(color => color.b > color.r) == 1
 }
+
+// The blade runs along the top of the wide blueberry tier, and takes off the narrow vanilla one.
+test "a tier that's lifted off has its own face, and not the face of the tier below" {
+  tab = open_game()
+  open_order(tab, "Crescent")
+  aim(tab, Cut { slide: 36 })
+  serve(tab)
+  colors = [(-60.0, 0.0), (75.0, 0.0), (75.0, 47.0)].map(((x, y)) => {
+    color = stage_color(tab, x, y)
+    (color.r, color.g, color.b)
+  })
+
+  // These are blueberry, vanilla and the bare plate.
+  expect colors == [(112, 132, 236), (255, 232, 178), (196, 174, 187)]
+}
