@@ -8,6 +8,7 @@ import ./draw/motion { jiggle }
 import ./draw/parting { paint_parting }
 import ./draw/pen { Pen, fresh_pen }
 import ./draw/scene { Scene, paint_aiming, paint_handles }
+import ./draw/section { Section }
 import ./draw/handles { Handle, handle_at }
 import ./rules/cut { Cut }
 import ./rules/space { Spot, spot }
@@ -21,14 +22,15 @@ var drag: Drag? = none
 var lit: Handle? = none
 
 live mesh = mesh_of(game.recipe.pudding)
+live upper = game.round.served.map(slice => Section.upper(game.recipe, slice))
 
 // This stops changing once the picture is still.
 live motion = if game.phase == :aiming { jiggle(game.seconds) } else { game.seconds }
 
 fn paint_stage(pen: Pen) {
   ring = game.recipe.ring
-  if game.round.served is some(slice) and not slice.is_miss() {
-    paint_parting(pen, @mesh, ring, slice, game.angle, game.seconds)
+  if game.round.served is some(slice) and not slice.is_miss() and @upper is some(upper) {
+    paint_parting(pen, @mesh, ring, slice, upper, game.angle, game.seconds)
     paint_confetti(pen, 14 * slice.verdict.hearts(), game.seconds - game.reveal_time)
   } else {
     lean = jiggle(game.seconds)

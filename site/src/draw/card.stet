@@ -5,7 +5,7 @@ import ../rules/shape { Shape, outline }
 import ../rules/space { Spot, spot }
 import ./colors { color_of, shadow, white }
 import ./pen { Pen, begin_circle, fill_with, stroke_with }
-import ./section { begin_shape, paint_face }
+import ./section { Section, begin_shape, paint_face }
 
 // A card is this many units wide, and a shape reaches this far from its middle at most.
 pub const card_width = 100.0
@@ -38,7 +38,7 @@ pub fn paint_slice(pen: Pen, order: Order, slice: Slice, matched: F64) {
   pen.rotate(turn.to_radians())
   pen.scale(flip, 1)
   pen.translate(-center.x, -center.y)
-  paint_face(pen, slice, order.recipe.ring)
+  paint_face(pen, Section.lower(slice), order.recipe.ring)
   if matched == 1.0 and slice.found.pieces > 0 { paint_stencil(pen, order.request, slice, scale) }
   paint_outline(pen, slice.shape, scale)
   pen.restore()

@@ -9,19 +9,27 @@ import ./mesh { Mesh, keep_within }
 import ./motion { eased, jiggle }
 import ./pen { Pen }
 import ./scene { paint_plate }
-import ./section { paint_face_in_place }
+import ./section { Section, paint_face_in_place }
 
 // Each half ends up on a plate that's this far from the middle of the stage.
 const spread = 75.0
 
 // A half is the inside of its wall. It ends up seen from `angle`, turned in the picture by `roll`,
 // and on the left if `side` is -1 or the right if it's 1.
-data Half { wall: Wall, angle: Angle, roll: F64, side: F64 }
+data Half { wall: Wall, section: Section, angle: Angle, roll: F64, side: F64 }
 
-pub fn paint_parting(pen: Pen, mesh: Mesh, ring: Ring?, slice: Slice, angle: Angle, seconds: F64) {
+pub fn paint_parting(
+  pen: Pen,
+  mesh: Mesh,
+  ring: Ring?,
+  slice: Slice,
+  upper: Section,
+  angle: Angle,
+  seconds: F64,
+) {
   (apart, open) = (eased(seconds, 0.0, 0.35), eased(seconds, 0.35, 1.25))
   paint_plates(pen, mesh, angle, open)
-  halves = halves_of(slice, angle)
+  halves = halves_of(slice, upper, angle)
   zoom = min(extent(halves[0], mesh).1, extent(halves[1], mesh).1)
   for half in halves {
     frame = half.frame(angle, open)
@@ -36,14 +44,21 @@ pub fn paint_parting(pen: Pen, mesh: Mesh, ring: Ring?, slice: Slice, angle: Ang
 }
 
 // The farther half comes first. Both end with their faces the same way up as the request.
-fn halves_of(slice: Slice, from: Angle) -> List<Half> {
+fn halves_of(slice: Slice, upper_section: Section, from: Angle) -> List<Half> {
   (wall, view) = (slice.cut.wall(), from.frame())
   facing = Angle.facing(slice.cut)
   roll = F64(slice.fit.degrees) * if slice.fit.is_flipped { -1.0 } else { 1.0 }
   side = if wall.normal.dot(view.right) >= 0.0 { -1.0 } else { 1.0 }
-  lower = Half { wall, angle: facing, roll, side }
+  lower = Half { wall, section: Section.lower(slice), angle: facing, roll, side }
   behind = Angle { yaw: facing.yaw + 180, pitch: -facing.pitch }
-  upper = Half { wall: wall.flipped(), angle: behind, roll: -roll, side: -side }
+  upper = Half {
+    wall: wall.flipped(),
+    section: upper_section,
+    angle: behind,
+    roll: -roll,
+    side: -side,
+  }
+
   if wall.normal.dot(view.out) > 0.0 { [lower, upper] } else { [upper, lower] }
 }
 
@@ -79,15 +94,13 @@ fn paint_half(
   open: F64,
 ) {
   is_facing = camera.sees(half.wall.normal)
-  if not is_facing { paint_face_in_place(pen, camera, slice, ring) }
+  if not is_facing { paint_face_in_place(pen, camera, half.section, ring) }
   paint_jelly(pen, camera, mesh, half.wall, ring, firmness: open)
-  if is_facing { paint_face_in_place(pen, camera, slice, ring) }
+  if is_facing { paint_face_in_place(pen, camera, half.section, ring) }
 
   // A ring that was struck is left standing out of the face.
   held = ring else return
-  if slice.verdict == :struck_ring and held.stays_with(half.wall) {
-    paint_ring(pen, camera, held)
-  }
+  if slice.verdict == :struck_ring and held.stays_with(half.wall) { paint_ring(pen, camera, held) }
 }
 
 fn paint_plates(pen: Pen, mesh: Mesh, angle: Angle, open: F64) {

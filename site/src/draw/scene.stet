@@ -2,7 +2,7 @@
 import browser
 import ../rules/cut { Cut }
 import ../rules/order { Slice }
-import ./section { paint_face_in_place }
+import ./section { Section, paint_face_in_place }
 import ../rules/ring { Ring }
 import ../rules/space { Frame, Spot, Wall, point, polar, spot }
 import ./camera { Angle, Camera }
@@ -34,7 +34,7 @@ pub fn paint_aiming(pen: Pen, scene: Scene) {
   paint_blade(pen, camera, wall, scene.mesh.floor)
   if scene.preview is some(slice) {
     pen.global_alpha = 0.65
-    paint_face_in_place(pen, camera, slice, scene.ring)
+    paint_face_in_place(pen, camera, Section.lower(slice), scene.ring)
     pen.global_alpha = 1
   }
 

@@ -1,11 +1,23 @@
-// Paints the face of a cut. The pen has to be set up for the cut's own frame.
+// Paints the face of a cut. The pen has to be set up for the frame of the section's wall.
 import browser
-import ../rules/order { Slice }
+import ../rules/order { Recipe, Slice }
+import ../rules/pudding { Face }
 import ../rules/ring { Ring }
 import ../rules/shape { Shape, outline }
+import ../rules/space { Wall }
 import ./camera { Camera }
 import ./colors { color_of, gold, shadow, white }
 import ./pen { Pen, begin_polygon, fill_with, stroke_with, trace_polygon }
+
+// The face that a cut leaves on one half, and its outlines, in this wall's frame.
+pub data Section { wall: Wall, face: Face, rim: Shape, shape: Shape }
+
+// The slice that's judged is the lower half's face.
+pub fn Section.lower(slice: Slice) -> Section {
+  Section { wall: slice.cut.wall(), face: slice.face, rim: slice.rim, shape: slice.shape }
+}
+
+pub fn Section.upper(_recipe: Recipe, slice: Slice) -> Section { Section.lower(slice) }
 
 // Starts a new path with each loop of a shape.
 pub fn begin_shape(pen: Pen, shape: Shape) {
@@ -14,11 +26,11 @@ pub fn begin_shape(pen: Pen, shape: Shape) {
 }
 
 // The holes are left unpainted, so that whatever is behind shows through them.
-pub fn paint_face(pen: Pen, slice: Slice, ring: Ring?) {
+pub fn paint_face(pen: Pen, section: Section, ring: Ring?) {
   pen.save()
-  begin_shape(pen, slice.rim)
+  begin_shape(pen, section.rim)
   pen.clip(fill_rule: :evenodd)
-  for patch in slice.face.patches {
+  for patch in section.face.patches {
     color = color_of(patch.flavor else continue).css()
     begin_polygon(pen, patch.edges.map(edge => edge.from))
     fill_with(pen, color)
@@ -28,28 +40,28 @@ pub fn paint_face(pen: Pen, slice: Slice, ring: Ring?) {
   }
 
   pen.restore()
-  begin_shape(pen, slice.rim)
+  begin_shape(pen, section.rim)
   stroke_with(pen, shadow.css(opacity: 0.45), 0.7)
-  if ring is some(held) { paint_ring_marks(pen, slice, held) }
+  if ring is some(held) { paint_ring_marks(pen, section, held) }
 }
 
 // Paints the face where it lies in the pudding.
-pub fn paint_face_in_place(pen: Pen, camera: Camera, slice: Slice, ring: Ring?) {
-  frame = slice.cut.wall().frame()
+pub fn paint_face_in_place(pen: Pen, camera: Camera, section: Section, ring: Ring?) {
+  frame = section.wall.frame()
   origin = camera.project(frame.origin)
   right = camera.project(frame.origin + frame.right) - origin
   up = camera.project(frame.origin + frame.up) - origin
   pen.save()
   pen.transform(right.x, right.y, up.x, up.y, origin.x, origin.y)
-  paint_face(pen, slice, ring)
-  begin_shape(pen, slice.shape)
+  paint_face(pen, section, ring)
+  begin_shape(pen, section.shape)
   stroke_with(pen, white.css(), 1.3)
   pen.restore()
 }
 
-fn paint_ring_marks(pen: Pen, slice: Slice, ring: Ring) {
+fn paint_ring_marks(pen: Pen, section: Section, ring: Ring) {
   pen.begin_path()
-  for circle in ring.marks_on(slice.cut.wall()) { trace_polygon(pen, circle) }
+  for circle in ring.marks_on(section.wall) { trace_polygon(pen, circle) }
   stroke_with(pen, shadow.css(), 1.6)
   pen.fill_style = gold.css()
   pen.fill()
