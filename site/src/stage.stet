@@ -22,7 +22,7 @@ var drag: Drag? = none
 var lit: Handle? = none
 
 live mesh = mesh_of(game.recipe.pudding)
-live upper = game.round.served.map(slice => Section.upper(game.recipe, slice))
+live upper = game.round.served.map(slice => Section.upper(game.recipe, slice.cut))
 
 // This stops changing once the picture is still.
 live motion = if game.phase == :aiming { jiggle(game.seconds) } else { game.seconds }

@@ -100,16 +100,25 @@ fn fruit_of(filling: Filling) -> Fruit {
 pub fn keep_within(walls: [Wall], facets: [Facet]) -> List<Facet> {
   facets.filter_map(part => {
     corners = clip_to(walls, part.corners)
-    if corners.is_empty() { return none }
+    if corners.is_empty() or walls.any(wall => rests_on(wall, corners[0], part.normal)) {
+      return none
+    }
+
     openings = part.openings.map(opening => clip_to(walls, opening))
     Facet { corners, openings, normal: part.normal, flavor: part.flavor }
   })
+}
+
+// Whether the surface through this place lies on the wall, with its jelly on the outside of it.
+fn rests_on(wall: Wall, place: Point, normal: Point) -> Bool {
+  Wall { normal, offset: normal.dot(place) }.is_same_as(wall.flipped())
 }
 
 pub fn Facet.middle(self) -> Point { middle_of(@corners) }
 
 // The part of the crease that's inside the wall.
 pub fn Crease.within(self, wall: Wall) -> Crease? {
+  if rests_on(wall, @from, @normal) { return none }
   (start, end) = (wall.height_of(@from), wall.height_of(@to))
   if start > 0.0 and end > 0.0 { return none }
   if start <= 0.0 and end <= 0.0 { return self }

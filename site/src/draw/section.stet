@@ -1,5 +1,6 @@
 // Paints the face of a cut. The pen has to be set up for the frame of the section's wall.
 import browser
+import ../rules/cut { Cut }
 import ../rules/order { Recipe, Slice }
 import ../rules/pudding { Face }
 import ../rules/ring { Ring }
@@ -17,7 +18,12 @@ pub fn Section.lower(slice: Slice) -> Section {
   Section { wall: slice.cut.wall(), face: slice.face, rim: slice.rim, shape: slice.shape }
 }
 
-pub fn Section.upper(_recipe: Recipe, slice: Slice) -> Section { Section.lower(slice) }
+// It's the lower one's mirror image, unless the blade runs between two layers or along a ledge.
+pub fn Section.upper(recipe: Recipe, cut: Cut) -> Section {
+  wall = cut.wall().flipped()
+  face = recipe.pudding.face(wall)
+  Section { wall, rim: outline(face, :whole_face), shape: outline(face, recipe.subject), face }
+}
 
 // Starts a new path with each loop of a shape.
 pub fn begin_shape(pen: Pen, shape: Shape) {

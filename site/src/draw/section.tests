@@ -10,7 +10,7 @@ fn expect_own_faces(position: Int, cut: Cut) {
   if slice.is_miss() { return }
   for (section, half) in [
     (Section.lower(slice), cut.wall()),
-    (Section.upper(order.recipe, slice), cut.wall().flipped()),
+    (Section.upper(order.recipe, cut), cut.wall().flipped()),
   ] {
     frame = section.wall.frame()
     for x in -90..=90 by 12 {
