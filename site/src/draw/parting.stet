@@ -2,7 +2,7 @@
 import browser
 import ../rules/order { Slice }
 import ../rules/ring { Ring }
-import ../rules/space { Frame, Spot, Wall, circle_around, polar, spot }
+import ../rules/space { Frame, Spot, circle_around, polar, spot }
 import ./camera { Angle, Camera }
 import ./jelly { paint_jelly, paint_ring }
 import ./mesh { Mesh, keep_within }
@@ -14,9 +14,9 @@ import ./section { Section, paint_face_in_place }
 // Each half ends up on a plate that's this far from the middle of the stage.
 const spread = 75.0
 
-// A half is the inside of its wall. It ends up seen from `angle`, turned in the picture by `roll`,
-// and on the left if `side` is -1 or the right if it's 1.
-data Half { wall: Wall, section: Section, angle: Angle, roll: F64, side: F64 }
+// A half is the inside of its section's wall. It ends up seen from `angle`, turned in the picture
+// by `roll`, and on the left if `side` is -1 or the right if it's 1.
+data Half { section: Section, angle: Angle, roll: F64, side: F64 }
 
 pub fn paint_parting(
   pen: Pen,
@@ -33,7 +33,7 @@ pub fn paint_parting(
   zoom = min(extent(halves[0], mesh).1, extent(halves[1], mesh).1)
   for half in halves {
     frame = half.frame(angle, open)
-    gap = angle.frame().flatten(half.wall.normal) * (-13 * apart)
+    gap = angle.frame().flatten(half.section.wall.normal) * (-13 * apart)
     end = spot(half.side * spread, 0) - extent(half, mesh).0 * zoom
     camera = Camera { frame, shift: gap.mix(end, open), zoom: 1 + (zoom - 1) * open }
     pen.save()
@@ -49,16 +49,9 @@ fn halves_of(slice: Slice, upper_section: Section, from: Angle) -> List<Half> {
   facing = Angle.facing(slice.cut)
   roll = F64(slice.fit.degrees) * if slice.fit.is_flipped { -1.0 } else { 1.0 }
   side = if wall.normal.dot(view.right) >= 0.0 { -1.0 } else { 1.0 }
-  lower = Half { wall, section: Section.lower(slice), angle: facing, roll, side }
+  lower = Half { section: Section.lower(slice), angle: facing, roll, side }
   behind = Angle { yaw: facing.yaw + 180, pitch: -facing.pitch }
-  upper = Half {
-    wall: wall.flipped(),
-    section: upper_section,
-    angle: behind,
-    roll: -roll,
-    side: -side,
-  }
-
+  upper = Half { section: upper_section, angle: behind, roll: -roll, side: -side }
   if wall.normal.dot(view.out) > 0.0 { [lower, upper] } else { [upper, lower] }
 }
 
@@ -79,7 +72,7 @@ fn Half.frame(self, from: Angle, open: F64) -> Frame {
 // The middle of an open half in the picture, and the zoom at which it fits on its plate.
 fn extent(half: Half, mesh: Mesh) -> (Spot, F64) {
   frame = half.frame(half.angle, 1.0)
-  corners = keep_within([half.wall], mesh.jelly).flat_map(facet => facet.corners)
+  corners = keep_within([half.section.wall], mesh.jelly).flat_map(facet => facet.corners)
   (center, radius) = circle_around(corners.map(corner => frame.flatten(corner)))
   (center, min(66 / radius, 1.0))
 }
@@ -93,14 +86,14 @@ fn paint_half(
   half: Half,
   open: F64,
 ) {
-  is_facing = camera.sees(half.wall.normal)
+  is_facing = camera.sees(half.section.wall.normal)
   if not is_facing { paint_face_in_place(pen, camera, half.section, ring) }
-  paint_jelly(pen, camera, mesh, half.wall, ring, firmness: open)
+  paint_jelly(pen, camera, mesh, half.section.wall, ring, firmness: open)
   if is_facing { paint_face_in_place(pen, camera, half.section, ring) }
 
   // A ring that was struck is left standing out of the face.
   held = ring else return
-  if slice.verdict == :struck_ring and held.stays_with(half.wall) { paint_ring(pen, camera, held) }
+  if slice.verdict == :struck_ring and held.stays_with(half.section.wall) { paint_ring(pen, camera, held) }
 }
 
 fn paint_plates(pen: Pen, mesh: Mesh, angle: Angle, open: F64) {

@@ -10,7 +10,7 @@ import ./camera { Camera }
 import ./colors { color_of, gold, shadow, white }
 import ./pen { Pen, begin_polygon, fill_with, stroke_with, trace_polygon }
 
-// The face that a cut leaves on one half, and its outlines, in this wall's frame.
+// The face that a cut leaves on the half that's inside this wall, in the wall's frame.
 pub data Section { wall: Wall, face: Face, rim: Shape, shape: Shape }
 
 // The slice that's judged is the lower half's face.

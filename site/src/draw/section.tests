@@ -1,6 +1,6 @@
 import ../rules/cut { Cut }
 import ../rules/menu { recipes }
-import ../rules/model { flavor_in, is_steady }
+import ../rules/model { flavor_in }
 import ../rules/space { point, spot }
 import ../rules/ticket { Ticket }
 
@@ -8,21 +8,25 @@ fn expect_own_faces(position: Int, cut: Cut) {
   order = Ticket.menu(position).order()
   (pudding, slice) = (order.recipe.pudding, order.slice(cut))
   if slice.is_miss() { return }
-  for (section, half) in [
-    (Section.lower(slice), cut.wall()),
-    (Section.upper(order.recipe, cut), cut.wall().flipped()),
-  ] {
+  (lower, upper) = (Section.lower(slice), Section.upper(order.recipe, cut))
+  expect lower.wall == cut.wall() and upper.wall == cut.wall().flipped()
+
+  // A curve is only followed in steps, so places that are right beside a surface are left out. That
+  // doesn't go for a surface that a level blade runs along.
+  steps = [
+    point(0.06, 0, 0),
+    point(0, 0, 0.06),
+    point(0, if cut.tilt == 0 { 0.0 } else { 0.06 }, 0),
+  ]
+  nearby = steps.flat_map(step => [step, -step])
+  for section in [lower, upper] {
     frame = section.wall.frame()
     for x in -90..=90 by 12 {
       for y in -90..=90 by 12 {
         at = spot(F64(x) + 0.31, F64(y) + 0.17)
-        behind = frame.place(at) - half.normal * 1e-6
+        behind = frame.place(at) - section.wall.normal * 1e-6
         flavor = flavor_in(pudding, behind)
-
-        // A curve is only followed in steps, so places that are right beside one are left out.
-        if [frame.right, frame.up, -frame.right, -frame.up].all(
-          way => flavor_in(pudding, behind + way * 0.5) == flavor
-        ) {
+        if nearby.all(step => flavor_in(pudding, behind + step) == flavor) {
           expect section.face.flavor_at(at) == flavor
         }
       }
