@@ -31,3 +31,10 @@ test "the chef gives a hint, and then the angle, but only for this order" {
   open_order(tab, "Oval")
   expect speech(tab).starts_with("Robin will be here") and tab.is_visible("Hint")
 }
+
+test "a double click on Hint gives the hint, and leaves the player's aim alone" {
+  tab = open_game()
+  aim(tab, Cut { swing: -30, tilt: 20, slide: 5 })
+  tab.double_click("Hint")
+  expect speech(tab).starts_with("A level cut") and readings(tab) == "20°, -30°, 5 mm"
+}
