@@ -1,4 +1,4 @@
-import test_tabs { css, open_blank_tab, wait }
+import test_tabs { css, open_blank_tab, open_tab, wait }
 import ./helpers { aim, current_order, open_game, open_order, serve }
 import ./rules/menu { recipes }
 
@@ -28,6 +28,27 @@ test "a double click on Next order doesn't cut the next pudding" {
   serve(tab)
   tab.double_click("Next order")
   expect current_order(tab) == "Triangle, 0 hearts" and tab.is_enabled("Tilt")
+}
+
+// The sliders' steppers and the Sound switch are left out, since each press of those should count.
+test "all through an order, a double click on a button does just what one click does" {
+  set_time_limit(180s)
+  (once, twice) = (open_tab("/"), open_tab("/", browser: "another"))
+  for tab in [once, twice] { tab.set_frame_rate(4) }
+  for button in [
+    "Heart, 0 hearts", "Edge on", "Face on", "Hint", "Cut", "Try again", "Set the angle", "Cut",
+    "Try again", "Cut", "Pop the question", "Surprise me", "How to play", "Back to the pudding",
+  ] {
+    // With the chef's angle, this slide wins.
+    if button == "Set the angle" {
+      for tab in [once, twice] { tab.type("Slide", "-8") }
+    }
+
+    once.click(button)
+    twice.double_click(button)
+    wait(2s)
+    expect twice.screen() == once.screen()
+  }
 }
 
 test "with reduced motion, the verdict comes at once" {
