@@ -26,7 +26,9 @@ fn nudge(dial: Dial, steps: Int) {
   })
 }
 
-fn ask_for_help() {
+// The first click changes what the button does, so the rest of a double click is ignored.
+fn ask_for_help(event: PointerEvent) {
+  if event.click_count > 1 { return }
   if game.is_hint_shown { game.borrow_angle() } else { game.show_hint() }
 }
 
@@ -45,7 +47,7 @@ pub view Controls() {
       } else if game.phase == :revealed {
         <button class="primary" autofocus on.click={game.try_again()}>"Try again"</button>
       } else {
-        <button class="help" disabled={game.phase == :parting} on.click={ask_for_help()}>
+        <button class="help" disabled={game.phase == :parting} on.click={ask_for_help(event)}>
           <Icon name={icons.chef_hat}/>
           if game.is_hint_shown { "Set the angle" } else { "Hint" }
         </button>
