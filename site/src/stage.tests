@@ -81,6 +81,23 @@ test "the knob tilts the blade, and the grip slides it" {
   expect readings(tab) == "45°, 90°, -30 mm"
 }
 
+test "looking face on while the knob is held doesn't swing the blade" {
+  tab = open_game()
+  aim(tab, Cut { swing: 90 })
+  tab.click("Edge on")
+  wait(1s)
+  point_at_stage(tab, 0, 108)
+  tab.pointer_down()
+  point_at_stage(tab, 60, 90)
+  expect readings(tab) == "34°, 90°, 0 mm"
+  tab.press("f")
+  wait(1s)
+
+  // Face on, the knob is in the middle, and each 1.9 mm down tilts the blade by a degree.
+  point_at_stage(tab, 60, 71)
+  expect readings(tab) == "44°, 90°, 0 mm"
+}
+
 test "a level blade is faced from above, where the plate is a full circle" {
   tab = open_game()
   aim(tab, Cut { slide: -45 })
