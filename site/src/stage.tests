@@ -98,6 +98,29 @@ test "looking face on while the knob is held doesn't swing the blade" {
   expect readings(tab) == "44°, 90°, 0 mm"
 }
 
+test "whatever else happens while a handle is held, only the pointer's next move is added to it" {
+  set_time_limit(120s)
+  (from, to) = each(((0.0, 108.0), (60.0, 90.0)), ((98.0, 0.0), (98.0, -30.0)))
+  tab = open_game()
+  for other in ["a", "d", "w", "f", "Tilt", "Swing", "Slide"] {
+    aim(tab, Cut { swing: 90 })
+    tab.click("Edge on")
+    wait(1s)
+    point_at_stage(tab, from.0, from.1)
+    tab.pointer_down()
+    point_at_stage(tab, to.0, to.1)
+    expect readings(tab) != "0°, 90°, 0 mm"
+    if other.size == 1 { tab.press(other) } else { tab.type(other, "12") }
+    wait(1s)
+    before = readings(tab)
+
+    // This is too small a move to count.
+    point_at_stage(tab, to.0 + 0.4, to.1)
+    expect readings(tab) == before
+    tab.pointer_up()
+  }
+}
+
 test "a level blade is faced from above, where the plate is a full circle" {
   tab = open_game()
   aim(tab, Cut { slide: -45 })
