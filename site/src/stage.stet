@@ -1,7 +1,7 @@
 // The large canvas, on which the pudding is turned.
 import browser
 import icons { Icon }
-import ./draw/camera { stage_width }
+import ./draw/camera { Angle, stage_width }
 import ./draw/mesh { mesh_of }
 import ./draw/confetti { paint_confetti }
 import ./draw/motion { jiggle }
@@ -15,8 +15,13 @@ import ./rules/space { Spot, spot }
 import ./game
 
 // Only the pointer that began a drag can go on with it. With no handle it turns the plate, by a
-// degree for each millimeter. `cut` and `from` are the blade and the pointer as the drag began.
-data Drag { pointer: Int, handle: Handle?, cut: Cut, from: Spot, last: Spot }
+// degree for each millimeter. `cut` and `from` are the blade and the pointer as the drag began, and
+// `last` and `last_pose` are the pointer and the pose after its latest move.
+data Drag { pointer: Int, handle: Handle?, cut: Cut, from: Spot, last: Spot, last_pose: Pose }
+
+data Pose { cut: Cut, angle: Angle }
+
+live pose = Pose { cut: game.round.cut, angle: game.angle }
 
 var drag: Drag? = none
 var lit: Handle? = none
@@ -62,7 +67,7 @@ fn press(event: PointerEvent) {
   if event.button != 0 or @drag is not none or game.phase != :aiming { return }
   (at, cut) = (place_of(event), game.round.cut)
   @lit = handle_at(at, cut, game.angle)
-  @drag = Drag { pointer: event.id, handle: @lit, cut, from: at, last: at }
+  @drag = Drag { pointer: event.id, handle: @lit, cut, from: at, last: at, last_pose: @pose }
 }
 
 fn move(event: PointerEvent) {
@@ -73,12 +78,15 @@ fn move(event: PointerEvent) {
   }
 
   if held.pointer != event.id { return }
+
+  // If a key or a slider has changed the pose since, the drag begins again from there.
+  (cut, from) = if held.last_pose == @pose { (held.cut, held.from) } else { (@pose.cut, held.last) }
   match held.handle {
-    some(handle) => game.aim(handle.dragged(held.cut, game.angle, at - held.from))
+    some(handle) => game.aim(handle.dragged(cut, game.angle, at - from))
     none => game.turn_plate(at.x - held.last.x, held.last.y - at.y)
   }
 
-  @drag = Drag { ..held, last: at }
+  @drag = Drag { ..held, cut, from, last: at, last_pose: @pose }
 }
 
 fn release(event: PointerEvent) {
