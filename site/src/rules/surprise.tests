@@ -16,3 +16,18 @@ test "the first surprises have every number of sides from three to eight" {
   sides = List.filled_by(40, i => surprise(i + 1).request.sides() else 0)
   expect Set.of(sides).size == 6 and sides.all(count => 3 <= count <= 8)
 }
+
+// The page is frozen while a surprise is found. These take the most proposals of the first 600.
+// The test sets no time limit, so that Stet's limit on its steps applies, on any machine.
+test "even the surprises that take most finding are found quickly, and are the same each time" {
+  for _ in 0..8 {
+    cuts = [101, 304, 490, 522, 574].map(number => surprise(number).recipe.chefs_cut)
+    expect cuts == [
+      Cut { swing: -47, tilt: 73, slide: -43 },
+      Cut { swing: 135, tilt: 54, slide: -41 },
+      Cut { swing: -142, tilt: 73, slide: -43 },
+      Cut { swing: 150, tilt: 61, slide: 44 },
+      Cut { swing: -54, tilt: 58, slide: -44 },
+    ]
+  }
+}
