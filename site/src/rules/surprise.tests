@@ -31,3 +31,11 @@ test "even the surprises that take most finding are found quickly, and are the s
     ]
   }
 }
+
+// This relies on the same limit.
+test "so is a whole run of them, and each has the sides that it's named for" {
+  for number in 1..=300 {
+    order = surprise(number)
+    expect order.recipe.name == polygon_name(order.request.sides() else panic("it's a polygon"))
+  }
+}
