@@ -15,19 +15,29 @@ const leeway = 3
 
 const jellies: List<Flavor> = [:caramel, :strawberry, :mint, :blueberry, :orange]
 
+// The molds that have been made, by their facets and the radius of their top. One surprise can take
+// thousands of proposals, and the page is frozen until it's found.
+type Molds = Map<(Int, Int), Solid>
+
 pub fn surprise(number: Int) -> Order {
   var rng = random.new(number)
 
   // Polygons with few sides are much the likeliest, so the count is settled first.
   sides = rng.between(3, 8)
+  var molds = Molds()
   loop {
-    order = Order.of(propose(edit rng, sides) else continue) else continue
+    order = Order.of(propose(edit rng, edit molds, sides) else continue) else continue
     if order.request.sides() == sides and is_fair(order) { return order }
   }
 }
 
-fn propose(edit rng: Rng, sides: Int) -> Recipe? {
-  mold = faceted_mold(rng.between(4, 7), -56, 78, 56, F64(rng.between(30, 70)))
+fn propose(edit rng: Rng, edit molds: Molds, sides: Int) -> Recipe? {
+  (facets, top) = (rng.between(4, 7), rng.between(30, 70))
+  if not molds.has((facets, top)) {
+    molds[(facets, top)] = faceted_mold(facets, -56, 78, 56, F64(top))
+  }
+
+  mold = molds[(facets, top)]
   chefs_cut = Cut {}.nudged(
     swing: i16(rng.between(-180, 180)),
     tilt: i16(rng.between(25, 85)),
@@ -46,11 +56,16 @@ fn propose(edit rng: Rng, sides: Int) -> Recipe? {
     .filter(place => holds(mold, place, 11) and (place - center).length() > ring_reach + 11)
     .map(place => berry(:cherry, place.x, place.y, place.z, radius: 8.0))
 
+  layers = pour(edit rng)
+
+  // Most proposals have the wrong number of sides, and this is far quicker than tracing an outline.
+  if mold.section(chefs_cut.wall()).size != sides { return none }
+
   Recipe {
     name: polygon_name(sides),
     plea: "Robin and I have made it a tradition. Tonight, could it have {sides} sides? The ring's in there again.",
     hint: "The blade has to cross exactly {sides} faces of the mold. A long side comes from a long run across one.",
-    pudding: Pudding { mold: [mold], layers: pour(edit rng), fillings: berries },
+    pudding: Pudding { mold: [mold], layers, fillings: berries },
     ring: Ring(Place.nearest(center), axis),
     chefs_cut,
   }
