@@ -1,4 +1,5 @@
-import test_tabs { css, open_blank_tab, wait }
+import test_tabs { css, open_blank_tab, role, wait }
+import ./rules/menu { recipes }
 import ./rules/surprise { surprise }
 import ./helpers { aim, captions, current_order, open_game, open_order, readings, serve }
 import ./rules/cut { Cut }
@@ -59,4 +60,15 @@ test "a surprise counts once, however often it's served, and another follows it"
   aim(tab, surprise(2).recipe.chefs_cut)
   serve(tab)
   expect current_order(tab) == "Chef's surprise, 2 served"
+}
+
+test "each order's name can be seen from the keyboard, without opening it" {
+  tab = open_game()
+  for name in recipes.map(recipe => recipe.name) + ["Chef's surprise"] {
+    tab.press("tab")
+    wait(1s)
+    expect tab.texts(role(:tooltip)) == [name]
+  }
+
+  expect current_order(tab) == "Oval, 0 hearts"
 }
