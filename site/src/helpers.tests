@@ -61,7 +61,7 @@ pub fn serve(tab: BrowserTab) {
 }
 
 pub fn open_order(tab: BrowserTab, name: Str) {
-  tab.click(css(".order[title='{name}']"))
+  tab.click(css(".order[data-tip='{name}']"))
   wait(2s)
 }
 

@@ -1,5 +1,6 @@
 // The evening's orders, with the hearts that each has earned.
 import icons { Icon }
+import widgets/tooltips { Tooltips }
 import ./game
 import ./rules/menu { recipes }
 import ./rules/verdict { Hearts }
@@ -13,7 +14,7 @@ pub view MenuBar() {
         class.by-eye={recipe.ring is not none}
         aria-current={if game.ticket == :menu(number) { "step" } else { none }}
         aria-label="{recipe.name}, {hearts.with_noun("heart", "hearts")}"
-        title={recipe.name}
+        data-tip={recipe.name}
         on.click={game.open(:menu(number))}
       >
         "{number + 1}"
@@ -24,12 +25,13 @@ pub view MenuBar() {
       class="plain order by-eye"
       aria-current={if game.ticket is :surprise(_) { "step" } else { none }}
       aria-label="Chef's surprise, {game.progress.surprises} served"
-      title="Chef's surprise"
+      data-tip="Chef's surprise"
       on.click={game.open_surprise()}
     >
       <Icon name={icons.infinity}/>
       <small>"{game.progress.surprises}"</small>
     </button>
+    <Tooltips/>
   </nav>
 }
 
