@@ -93,7 +93,9 @@ fn paint_half(
 
   // A ring that was struck is left standing out of the face.
   held = ring else return
-  if slice.verdict == :struck_ring and held.stays_with(half.section.wall) { paint_ring(pen, camera, held) }
+  if slice.verdict == :struck_ring and held.stays_with(half.section.wall) {
+    paint_ring(pen, camera, held)
+  }
 }
 
 fn paint_plates(pen: Pen, mesh: Mesh, angle: Angle, open: F64) {
