@@ -67,6 +67,9 @@ pub fn Order.slice(self, cut: Cut) -> Slice {
   spec likeness = best_fit(result.shape, @request).likeness
   claim result.verdict == decide(touches_ring, measure(result.shape), measure(@request), likeness)
 
+  // The player who finds the chef's cut gets exactly the request, and isn't blamed for the ring.
+  claim if cut == @recipe.chefs_cut { identical(result.shape, @request) and not touches_ring }
+
   // Hearts follow the numbers that the page is given to show.
   claim result.fit.likeness == likeness and result.found == measure(result.shape)
 

@@ -16,7 +16,11 @@ pub type Progress { best: Map<Text, Hearts> = Map(), pub readonly surprises: u32
 
 pub Progress is Json
 
-pub fn Progress.new() -> Progress { Progress {} }
+pub fn Progress.new() -> Progress {
+  claim result.surprises == 0 and every name: Text { result.hearts_for(name) == 0 }
+
+  Progress {}
+}
 
 pub fn Progress.hearts_for(self, name: Str) -> Hearts { @best.get(name) else 0 }
 

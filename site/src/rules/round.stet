@@ -39,7 +39,11 @@ pub fn Round.serve(edit self) {
 }
 
 // The blade is left in place, since the next try is usually a small correction.
-pub fn Round.try_again(edit self) { @served = none }
+pub fn Round.try_again(edit self) {
+  claim @served is none and @cut == old @cut
+
+  @served = none
+}
 
 // A preview earns nothing, however good it is.
 pub fn Round.hearts(self) -> Hearts {

@@ -49,9 +49,11 @@ pub fn decide(touches_ring: Bool, found: Measures, wanted: Measures, likeness: P
     and likeness >= 88
   claim (result == :struck_ring) == touches_ring
   claim (result is :accepted(_)) == (is_right and not touches_ring)
-  claim if result is :accepted(hearts) {
-    hearts == if likeness >= 97 { 3 } else if likeness >= 93 { 2 } else { 1 }
-  }
+  spec worth = if likeness >= 97 { 3 } else if likeness >= 93 { 2 } else { 1 }
+  claim if result is :accepted(hearts) { hearts == worth }
+
+  // These are the hearts that a round shows and saves.
+  claim result.hearts() == if is_right and not touches_ring { worth } else { 0 }
 
   if touches_ring { return :struck_ring }
   if found.pieces == 0 { return :nothing_there }
