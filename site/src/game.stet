@@ -46,6 +46,12 @@ pub live shown = if @phase == :parting and not @order.has_preview() { none } els
 var progress_before_cut = Progress()
 pub live progress = if @phase == :parting { @progress_before_cut } else { @saved.value }
 
+// Whatever the open round has won is in the saved progress. Every page test checks this.
+tested claim match @ticket {
+  :menu(position) => @saved.value.hearts_for(recipes[position].name) >= @hearts
+  :surprise(number) => @hearts == 0 or @saved.value.surprises >= number
+}
+
 task set_first_pudding_down { restart_clock() }
 
 action restart_clock() {
