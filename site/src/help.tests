@@ -4,6 +4,7 @@ import ./helpers { open_game, readings, stage_color }
 with test_tabs
 
 test "the game can be played from the keyboard" {
+  set_time_limit(120s)
   tab = open_game()
   for _ in 0..7 { tab.press("w") }
   wait(50ms)

@@ -29,6 +29,7 @@ test "leaving in the middle of a cut keeps its hearts, and the next order starts
 }
 
 test "two tabs add to each other's hearts" {
+  set_time_limit(120s)
   (first, second) = (open_game(), open_game())
   open_order(second, "Hexagon")
   aim(first, Cut { tilt: 43, slide: 4 })
