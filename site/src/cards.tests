@@ -95,6 +95,20 @@ test "a star that's right to within a hair earns all three hearts" {
   expect captions(tab)[1] == "10 sides · 100% alike" and current_order(tab) == "Star, 3 hearts"
 }
 
+test "a heart with a nick in its side earns two hearts, which outlast a reload" {
+  tab = open_game()
+  open_order(tab, "Heart")
+  aim(tab, Cut { tilt: 60, swing: 47, slide: -4 })
+  serve(tab)
+  expect captions(tab)[1] == "Curved · 96% alike"
+  expect verdict(tab) == "That passes. Another heart takes 97%."
+  tab.reload()
+  expect tab.is_visible("Heart, 2 hearts")
+
+  // The open order and the blade are forgotten.
+  expect current_order(tab) == "Oval, 0 hearts" and readings(tab) == "8°, 90°, 24 mm"
+}
+
 test "a hole in the pudding is a hole in the request and in the slice" {
   tab = open_game()
   open_order(tab, "Locket")

@@ -47,7 +47,10 @@ pub view Help() {
       </p>
       <ul>
         <li>
-          "A slice needs exactly the right number of sides, pieces, holes and notches, and at least half the area."
+          "A slice needs exactly the right number of sides, pieces and holes, and at least half the area."
+        </li>
+        <li>
+          "If the order has notches, the slice needs at least as many, and extra ones only cost likeness. If it has none, the slice must have none."
         </li>
         <li>
           "It earns a heart at {pass_marks[0]}% alike, two at {pass_marks[1]}% and three at {pass_marks[2]}%."

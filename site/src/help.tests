@@ -29,3 +29,12 @@ test "keys that are pressed while the help is open don't cut the pudding" {
   tab.press("escape")
   expect tab.count(role(:dialog)) == 0 and tab.is_enabled("Tilt")
 }
+
+test "the help gives the rule for notches" {
+  tab = open_game()
+  tab.click("How to play")
+  expect tab.texts(css(".how-to > ul > li"))[..2] == [
+    "A slice needs exactly the right number of sides, pieces and holes, and at least half the area.",
+    "If the order has notches, the slice needs at least as many, and extra ones only cost likeness. If it has none, the slice must have none.",
+  ]
+}

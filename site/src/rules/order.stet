@@ -78,6 +78,12 @@ pub fn Order.slice(self, cut: Cut) -> Slice {
     not touches_ring and result.shape.sides() == @request.sides()
   }
 
+  // Nor for a heart that has lost its notch, or an oval that has gained one.
+  claim if result.verdict.hearts() > 0 {
+    result.shape.notches() >= @request.notches()
+      and (result.shape.notches() == 0 or @request.notches() != 0)
+  }
+
   face = @recipe.pudding.face(cut.wall())
   rim = outline(face, :whole_face)
   shape = if @recipe.subject == :whole_face { rim } else { outline(face, @recipe.subject) }

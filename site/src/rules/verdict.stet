@@ -44,7 +44,7 @@ pub fn decide(touches_ring: Bool, found: Measures, wanted: Measures, likeness: P
     and found.pieces != 0
     and found.holes == wanted.holes
     and found.sides == wanted.sides
-    and found.notches == wanted.notches
+    and (if wanted.notches == 0 { found.notches == 0 } else { found.notches >= wanted.notches })
     and 2 * found.area >= wanted.area
     and likeness >= 88
   claim (result == :struck_ring) == touches_ring
@@ -55,12 +55,19 @@ pub fn decide(touches_ring: Bool, found: Measures, wanted: Measures, likeness: P
   // These are the hearts that a round shows and saves.
   claim result.hearts() == if is_right and not touches_ring { worth } else { 0 }
 
+  // Allowing extra notches takes no hearts from a slice whose counts are all exactly right.
+  spec is_exact = found.pieces != 0 and Measures { ..found, area: wanted.area } == wanted
+  claim if is_exact and 2 * found.area >= wanted.area and likeness >= 88 and not touches_ring {
+    result.hearts() == worth
+  }
+
   if touches_ring { return :struck_ring }
   if found.pieces == 0 { return :nothing_there }
   if found.pieces != wanted.pieces { return :wrong_pieces }
   if found.holes != wanted.holes { return :wrong_holes }
   if found.sides != wanted.sides { return :wrong_sides }
-  if found.notches != wanted.notches { return :wrong_notches }
+  if found.notches < wanted.notches { return :wrong_notches }
+  if wanted.notches == 0 and found.notches > 0 { return :wrong_notches }
   if 2 * found.area < wanted.area { return :too_small }
   hearts = pass_marks.count(mark => likeness >= mark)
   if hearts == 0 { :unlike } else { :accepted(hearts) }

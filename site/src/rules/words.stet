@@ -31,7 +31,9 @@ pub fn explain(order: Order, slice: Slice) -> Text {
       (none, some(needs)) => "It has a curve, and needs {needs} straight sides."
       (_, none) => "It's all straight sides, and should be curved."
     }
-    :wrong_notches => "Its edge has {notches(found)}, and should have {notches(wanted)}."
+    :wrong_notches if wanted.notches == 0 =>
+      "Its edge has {notches(found)}, and should have no notches."
+    :wrong_notches => "Its edge has {notches(found)}, and should have at least {notches(wanted)}."
     :too_small => "It's too small: under half of the request's area."
     :unlike => "It needs to be {pass_marks[0]}% alike to pass."
     :accepted(3) => "That's worth all three hearts."
