@@ -1,4 +1,4 @@
-import test_tabs { BrowserTab, wait }
+import test_tabs { BrowserTab, css, wait }
 import ./draw/colors { color_of }
 import ./rules/menu { recipes }
 import ./rules/model { flavor_in }
@@ -21,6 +21,7 @@ const peach = (255, 184, 110)
 const gold = (255, 196, 46)
 const stencil_blue = (23, 102, 184)
 const cherry = (226, 30, 72)
+const marker = (80, 255, 255)
 
 test "the request is drawn as an oval, about two thirds as wide as it's tall" {
   tab = open_game()
@@ -207,6 +208,50 @@ test "a slice that's the request's mirror image is flipped to match" {
   aim(tab, Cut { ..best, swing: -best.swing })
   serve(tab)
   expect_alike(places_with(tab, "#request", none), places_with(tab, "#slice", none))
+}
+
+// The places along a level line on the slice's card where a circle's bright line crosses it.
+fn circle_crossings(tab: BrowserTab, y: F64) -> List<Int> {
+  List.filled_by(97, i => i - 48).filter(x => card_color(tab, "#slice", F64(x), y) == marker)
+}
+
+// Once the slice has been turned to match, its pinhole is 5.7 to the left and 2.4 down.
+test "a heart's pinhole has one circle around it, on a phone too" {
+  set_time_limit(120s)
+  tab = open_game()
+  open_order(tab, "Heart")
+  aim(tab, Cut { tilt: 70, swing: 72, slide: 7 })
+  serve(tab)
+  expect captions(tab)[1] == "Curved, 1 hole · 90% alike"
+    and current_order(tab) == "Heart, 0 hearts"
+  expect verdict(tab) == "It has 1 hole, and should have no holes."
+  pinhole = spot(-5.7, -2.4)
+  for width in [1280, 390] {
+    tab.resize(width, 800)
+    expect card_color(tab, "#slice", pinhole.x, pinhole.y) is some((red, _, _)) and red < 100
+    for degrees in 0..360 by 45 {
+      (inside, line) = (pinhole + polar(4, F64(degrees)), pinhole + polar(7.5, F64(degrees)))
+      expect card_color(tab, "#slice", inside.x, inside.y) == cherry
+      expect card_color(tab, "#slice", line.x, line.y) == marker
+    }
+
+    [left, .., right] = circle_crossings(tab, pinhole.y) else panic("there's no circle")
+    pixels = F64(right - left) * tab.bounding_box(css("#slice")).width / 100
+    expect pixels >= 12.0 and right - left <= 17
+  }
+
+  tab.click("Try again")
+  wait(50ms)
+  expect circle_crossings(tab, pinhole.y).is_empty()
+}
+
+test "the locket's window isn't circled" {
+  tab = open_game()
+  open_order(tab, "Locket")
+  aim(tab, Cut { tilt: 46, swing: -45 })
+  expect circle_crossings(tab, 0).is_empty()
+  serve(tab)
+  expect circle_crossings(tab, 0).is_empty() and current_order(tab) == "Locket, 3 hearts"
 }
 
 test "a polygon's corners are dotted" {

@@ -2,14 +2,20 @@
 import browser
 import ../rules/order { Order, Slice }
 import ../rules/shape { Shape, outline }
-import ../rules/space { Spot, spot }
-import ./colors { color_of, shadow, white }
+import ../rules/space { Spot, circle_around, spot }
+import ./colors { color_of, marker, shadow, white }
 import ./pen { Pen, begin_circle, fill_with, stroke_with }
 import ./section { Section, begin_shape, paint_face }
 
 // A card is this many units wide, and a shape reaches this far from its middle at most.
 pub const card_width = 100.0
 const reach = 44.0
+
+// The room inside a circle that marks a hole, and the width of its line. A unit is one pixel on a
+// phone, where the card is smallest.
+const least_circle_radius = 6.0
+const room_around_hole = 2.0
+const circle_line_width = 3.0
 
 pub fn paint_request(pen: Pen, order: Order) {
   (center, radius) = bounds(order.request)
@@ -41,7 +47,42 @@ pub fn paint_slice(pen: Pen, order: Order, slice: Slice, matched: F64) {
   paint_face(pen, Section.lower(slice), order.recipe.ring)
   if matched == 1.0 and slice.found.pieces > 0 { paint_stencil(pen, order.request, slice, scale) }
   paint_outline(pen, slice.shape, scale)
+  for circle in hole_circles(order, slice) { paint_hole_circle(pen, circle, scale) }
   pen.restore()
+}
+
+// This is in the face's millimeters, and the line is drawn outside the radius.
+data HoleCircle { center: Spot, radius: F64 }
+
+// A hole can be a mere speck, so when a slice is refused for having too many, each is circled.
+fn hole_circles(order: Order, slice: Slice) -> List<HoleCircle> {
+  if slice.verdict != :wrong_holes or slice.found.holes < order.request.holes() { return [] }
+  unit = framing(order, slice).1 / reach
+  holes = slice.shape.hole_loops().map(edges => circle_around(edges.map(edge => edge.from)))
+  holes.map(((center, _)) => {
+    spans = holes.map(((other, size)) => {
+      distance = (other - center).length()
+      ((distance - size) / unit, (distance + size) / unit)
+    })
+
+    // A circle widens to take in its own hole, and then any other that its line would cover.
+    var radius = least_circle_radius
+    for (near, far) in spans.sorted_by(span => span.0) {
+      if near < radius + circle_line_width + room_around_hole {
+        radius = max(radius, far + room_around_hole)
+      }
+    }
+
+    HoleCircle { center, radius: radius * unit }
+  })
+}
+
+// The bright line shows on dark fruit, and its dark edges on pale jelly.
+fn paint_hole_circle(pen: Pen, circle: HoleCircle, scale: F64) {
+  width = circle_line_width / scale
+  begin_circle(pen, circle.center, circle.radius + width / 2)
+  stroke_with(pen, shadow.css(), width)
+  stroke_with(pen, marker.css(), width * 0.55)
 }
 
 // The part of the face to show. It's never drawn larger than the request, so a small slice looks

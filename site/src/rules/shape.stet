@@ -115,7 +115,8 @@ fn next_edge(loose: [Edge], end: Spot, start: Spot) -> Int? {
 pub fn Shape.edges(self) -> List<Edge> { @loops.flat_map(edges => edges) }
 pub fn Shape.area(self) -> F64 { @loops.sum(edges => area_of(edges)) }
 pub fn Shape.pieces(self) -> Int { @loops.count(edges => area_of(edges) > 0.0) }
-pub fn Shape.holes(self) -> Int { @loops.count(edges => area_of(edges) < 0.0) }
+pub fn Shape.holes(self) -> Int { @hole_loops().size }
+pub fn Shape.hole_loops(self) -> List<List<Edge>> { @loops.filter(edges => area_of(edges) < 0.0) }
 
 // The center of gravity.
 pub fn Shape.center(self) -> Spot {
