@@ -1,8 +1,9 @@
-import test_tabs { css, wait }
+import test_tabs { BrowserTab, css, wait }
 import ./helpers {
   aim, drag_on_stage, open_game, open_order, point_at_stage, readings, serve, stage_color, verdict,
 }
 import ./rules/cut { Cut }
+import ./rules/space { polar }
 
 with test_tabs
 
@@ -201,4 +202,77 @@ test "a tier that's lifted off has its own face, and not the face of the tier be
 
   // These are blueberry, vanilla and the bare plate.
   expect colors == [(112, 132, 236), (255, 232, 178), (196, 174, 187)]
+}
+
+const blade_color = (80, 255, 255)
+const blade_border = (58, 16, 40)
+
+fn honeycomb_edge_on(slide: i16) -> BrowserTab {
+  tab = open_game()
+  open_order(tab, "Honeycomb")
+  aim(tab, Cut { tilt: 55, swing: -45 }.nudged(slide: slide))
+  tab.click("Edge on")
+  wait(1s)
+  tab
+}
+
+// In that view, `height` is measured as the slide is, and `along` goes up the blade from the stem.
+fn color_by_blade(tab: BrowserTab, along: F64, height: F64) -> (Int, Int, Int) {
+  at = polar(along, 55) + polar(height, 145)
+  color = stage_color(tab, at.x, at.y)
+  (color.r, color.g, color.b)
+}
+
+fn difference(a: (Int, Int, Int), b: (Int, Int, Int)) -> Int {
+  max((a.0 - b.0).abs(), max((a.1 - b.1).abs(), (a.2 - b.2).abs()))
+}
+
+// The ring comes nearest 13 mm down the blade, in the vanilla layer.
+test "edge on, jelly shows between the blade and a ring that it clears by 3 mm, on a phone too" {
+  set_time_limit(120s)
+  tab = honeycomb_edge_on(16)
+  for width in [1280, 390] {
+    tab.resize(width, 800)
+    jelly = color_by_blade(tab, -13, 11)
+    expect color_by_blade(tab, -13, 16) == blade_color
+    expect difference(color_by_blade(tab, -13, 18.3), jelly) < 8
+    expect difference(color_by_blade(tab, -13, 21), jelly) > 50
+  }
+}
+
+test "edge on, a blade that touches the ring is drawn unbroken across it, and nothing says so" {
+  set_time_limit(120s)
+  tab = honeycomb_edge_on(24)
+  for along in -60..=80 by 2 { expect color_by_blade(tab, F64(along), 24) == blade_color }
+  expect verdict(tab) == "Judge this one by eye, and keep clear of the ring."
+  serve(tab)
+  expect verdict(tab) == "The blade touched the ring, so the shape doesn't matter."
+}
+
+// From 45 mm to 75 mm up, the stem has only the orange layer behind it.
+test "edge on, the blade is wide and has a dark border, while the stem is thin, faint and broken" {
+  set_time_limit(120s)
+  tab = honeycomb_edge_on(5)
+  across = [-1.1, -0.5, 0.5, 1.1].map(offset => color_by_blade(tab, 40, 5 + offset))
+  expect across == [blade_border, blade_color, blade_color, blade_border]
+  jelly = color_by_blade(tab, 5, 60)
+  stem = List.filled_by(30, i => difference(color_by_blade(tab, 0, 50 + F64(i) / 2), jelly))
+  expect stem.any(it => it < 8) and stem.any(it => it > 30) and stem.all(it => it < 110)
+  for height in 50..65 {
+    expect difference(color_by_blade(tab, 0.8, F64(height)), jelly) < 8
+  }
+}
+
+// A level blade goes through the starfruit and its preview. It's edge on from anywhere on the
+// table.
+test "the blade is bold in front of the fruit when it's turned edge on by hand, and not before" {
+  tab = open_game()
+  open_order(tab, "Star")
+  aim(tab, Cut {})
+  expect stage_color(tab, 0, 0).r > 150 and stage_color(tab, 0, 50).r > 220
+  drag_on_stage(tab, (-130, 60), (-130, 90))
+  for x in -90..=80 by 10 {
+    color = stage_color(tab, F64(x), 0)
+    expect (color.r, color.g, color.b) == blade_color
+  }
 }

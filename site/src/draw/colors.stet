@@ -10,7 +10,7 @@ pub const shadow = rgb(58, 16, 40)
 pub const gold = rgb(255, 196, 46)
 pub const diamond = rgb(190, 236, 255)
 
-// Nothing in a pudding is this color.
+// For lines that have to be noticed. Nothing in a pudding is this color.
 pub const marker = rgb(80, 255, 255)
 
 pub table color_of(flavor: Flavor) -> Color {

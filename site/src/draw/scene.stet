@@ -6,12 +6,17 @@ import ./section { Section, paint_face_in_place }
 import ../rules/ring { Ring }
 import ../rules/space { Frame, Spot, Wall, point, polar, spot }
 import ./camera { Angle, Camera }
+import ./colors { marker, shadow }
 import ./handles { Handle, blade_radius, slide_heading }
 import ./jelly { paint_jelly, paint_ring }
 import ./mesh { Mesh }
+import ./motion { eased }
 import ./pen { Pen, begin_circle, begin_polygon, fill_with, stroke_with, trace_line }
 
 const plate_radius = 100.0
+
+// Half of this lies on each side of the cut, so a ring that's cleared by 3 mm still shows a gap.
+const edge_width = 2.8
 
 // The pudding as it stands before it's cut. `lean` is how far it has jiggled.
 pub data Scene {
@@ -43,6 +48,7 @@ pub fn paint_aiming(pen: Pen, scene: Scene) {
   // The ring glints through whatever is in front of it, so that it's never lost from sight.
   pen.global_alpha = 0.5
   if scene.ring is some(ring) { paint_ring(pen, camera, ring) }
+  paint_blade_edge(pen, camera, wall, scene.mesh.floor)
   pen.restore()
 }
 
@@ -69,14 +75,30 @@ pub fn paint_plate(pen: Pen, camera: Camera, height: F64) {
   stroke_with(pen, "#a9803a", 0.7)
 }
 
-// The blade is a pane of ruled glass, which stops at the plate.
-fn paint_blade(pen: Pen, camera: Camera, wall: Wall, floor: F64) {
+// The blade's outline in the picture. It stops at the plate.
+fn blade_rim(camera: Camera, wall: Wall, floor: F64) -> List<Spot> {
   above_plate = Wall { normal: point(0, -1, 0), offset: -floor }
+  above_plate.clip(wall.frame().circle(blade_radius, 72)).map(place => camera.project(place))
+}
+
+// This is 1 when the blade is seen within 2 degrees of edge on, and fades to 0 by 6 degrees.
+fn edge_on_share(wall: Wall, view: Frame) -> F64 {
+  1 - eased(wall.normal.dot(view.out).abs(), 2.0.to_radians().sin(), 6.0.to_radians().sin())
+}
+
+// Edge on, the pane is only a hairline, so a bold line stands in for it. It isn't given the ring,
+// since a touch is for the eye to judge.
+fn paint_blade_edge(pen: Pen, camera: Camera, wall: Wall, floor: F64) {
+  pen.global_alpha = edge_on_share(wall, camera.frame)
+  begin_polygon(pen, blade_rim(camera, wall, floor))
+  stroke_with(pen, shadow.css(), edge_width)
+  stroke_with(pen, marker.css(), edge_width * 0.6)
+}
+
+// The blade is a pane of ruled glass.
+fn paint_blade(pen: Pen, camera: Camera, wall: Wall, floor: F64) {
   frame = wall.frame()
-  begin_polygon(
-    pen,
-    above_plate.clip(frame.circle(blade_radius, 72)).map(place => camera.project(place)),
-  )
+  begin_polygon(pen, blade_rim(camera, wall, floor))
   fill_with(pen, "rgb(235 245 255 / 0.16)")
   stroke_with(pen, "rgb(225 243 255 / 0.95)", 0.8)
   pen.save()
@@ -98,8 +120,17 @@ fn paint_blade(pen: Pen, camera: Camera, wall: Wall, floor: F64) {
 // The handle that's under the pointer is lit.
 pub fn paint_handles(pen: Pen, cut: Cut, angle: Angle, lit: Handle?) {
   (knob, grip) = (Handle.knob.place(cut, angle), Handle.grip.place(cut, angle))
-  (wall, view) = (cut.wall(), angle.frame())
+  paint_stalk(pen, cut.wall(), angle.frame(), knob)
+  heading = slide_heading(cut, angle)
+  paint_handle(pen, grip, [heading, -heading], lit == Handle.grip)
+  paint_handle(pen, knob, [spot(1, 0), spot(0, 1), spot(-1, 0), spot(0, -1)], lit == Handle.knob)
+}
+
+fn paint_stalk(pen: Pen, wall: Wall, view: Frame, knob: Spot) {
   root = view.flatten(wall.normal * wall.offset)
+  edge_on = edge_on_share(wall, view)
+  pen.save()
+  pen.global_alpha = 1 - edge_on
 
   // A stalk that points away from the viewer is dotted.
   if wall.normal.dot(view.out) < -0.05 { pen.set_line_dash([0.5, 2.5]) }
@@ -110,9 +141,16 @@ pub fn paint_handles(pen: Pen, cut: Cut, angle: Angle, lit: Handle?) {
   pen.set_line_dash(List<F64>())
   begin_circle(pen, root, 1.3)
   fill_with(pen, "#eef7ff")
-  heading = slide_heading(cut, angle)
-  paint_handle(pen, grip, [heading, -heading], lit == Handle.grip)
-  paint_handle(pen, knob, [spot(1, 0), spot(0, 1), spot(-1, 0), spot(0, -1)], lit == Handle.knob)
+
+  // Edge on, that would be taken for the blade, so it gives way to faint dashes. They stop short of
+  // the blade, where they'd bridge its gap from the ring.
+  pen.global_alpha = edge_on
+  pen.set_line_dash([1.5, 2.5])
+  pen.begin_path()
+  trace_line(pen, root + (knob - root).normalize_or_zero() * 4, knob)
+  stroke_with(pen, "rgb(40 16 50 / 0.2)", 0.9)
+  stroke_with(pen, "rgb(238 247 255 / 0.55)", 0.45)
+  pen.restore()
 }
 
 fn paint_handle(pen: Pen, center: Spot, arrows: [Spot], is_lit: Bool) {
