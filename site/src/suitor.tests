@@ -38,3 +38,18 @@ test "a double click on Hint gives the hint, and leaves the player's aim alone" 
   tab.double_click("Hint")
   expect speech(tab).starts_with("A level cut") and readings(tab) == "20°, -30°, 5 mm"
 }
+
+test "Alby speaks of holes when a slice has too many or too few, and not for its pieces" {
+  set_time_limit(120s)
+  tab = open_game()
+  for (name, cut, words) in [
+    ("Heart", Cut { tilt: 70, swing: 72, slide: 7 }, "Oh dear, the holes."),
+    ("Locket", Cut { tilt: 90, swing: 45, slide: 30 }, "Oh dear, the holes."),
+    ("Locket", Cut { tilt: 90, swing: 45 }, "That's a different thing altogether."),
+  ] {
+    open_order(tab, name)
+    aim(tab, cut)
+    serve(tab)
+    expect speech(tab).starts_with(words)
+  }
+}
