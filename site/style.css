@@ -214,6 +214,22 @@ main {
   opacity: 0.6;
 }
 
+.cards .last-try { background: #eadcdc; }
+
+.last-try dl {
+  order: 1;
+  display: flex;
+  justify-content: space-evenly;
+  gap: 0;
+  margin: 0;
+  font-size: 0.75rem;
+  line-height: 1.2;
+  white-space: nowrap;
+}
+
+.last-try dt { color: #8a3a5a; font-size: 0.65rem; font-weight: 400; }
+.last-try dd { margin: 0; font-weight: 600; }
+
 #verdict {
   grid-column: 1 / -1;
   margin: 0;
@@ -306,6 +322,13 @@ dialog p { color: inherit; }
   .table { padding-block: 8px; }
   main { row-gap: 8px; }
   .cards canvas { width: 128px; }
+}
+
+/* Where the picture is small, the last try's readings stand beside it and take no more height. */
+@media (max-width: 860px), (max-height: 680px) {
+  .cards .last-try { grid-template-columns: auto 52px; justify-content: space-evenly; }
+  .last-try :is(h2, figcaption) { grid-column: 1 / -1; }
+  .last-try dl { order: 0; flex-direction: column; }
 }
 
 @media (max-width: 860px) {

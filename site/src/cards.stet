@@ -1,6 +1,7 @@
 // The request and the slice, side by side.
 import browser
 import icons { Icon }
+import ./controls { Dial }
 import ./draw/card { card_width, paint_request, paint_slice }
 import ./draw/motion { eased }
 import ./draw/pen { fresh_pen }
@@ -48,25 +49,32 @@ view RequestCard() {
 }
 
 view SliceCard() {
+  // The last try fills a card that would be empty, and is drawn as it was once it had been served.
+  live is_last_try = game.shown is none and game.round.last_try is not none
+  live pictured = if @is_last_try { game.round.last_try } else { game.shown }
   live matched = if game.phase == :revealed {
     eased(game.seconds - game.reveal_time, 0.0, 0.5)
+  } else if @is_last_try {
+    1.0
   } else {
     0.0
   }
 
   task paint {
-    restart on game.shown, @matched
+    restart on @pictured, @matched
 
     await next_draw()
     pen = fresh_pen(document.element("canvas#slice"), card_width) else return
-    slice = game.shown else return
+    slice = @pictured else return
     paint_slice(pen, game.order, slice, @matched)
   }
 
-  <figure class="slice" class.covered={game.shown is none}>
+  <figure class="slice" class.covered={@pictured is none} class.last-try={@is_last_try}>
     <h2>
       if game.phase == :revealed {
         "Served"
+      } else if @is_last_try {
+        "Last try"
       } else if game.shown is none {
         "By eye"
       } else {
@@ -80,7 +88,14 @@ view SliceCard() {
       role="img"
       aria-label="The face of your cut"
     ></canvas>
-    if game.shown is some(slice) {
+    if @pictured is some(slice) {
+      if @is_last_try {
+        <dl>
+          for dial in Dial.all {
+            <div><dt>{dial.label}</dt><dd>"{dial.reading(slice.cut)}{dial.unit}"</dd></div>
+          }
+        </dl>
+      }
       <figcaption>"{counts(slice.found)} · {slice.fit.likeness}% alike"</figcaption>
     } else {
       <Icon name={icons.eye_off}/>

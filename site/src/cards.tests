@@ -8,7 +8,8 @@ import ./rules/surprise { surprise }
 import ./rules/pudding { Flavor }
 import ./rules/ticket { Ticket }
 import ./helpers {
-  aim, captions, card_color, current_order, open_game, open_order, readings, serve, verdict,
+  aim, captions, card_color, current_order, last_try, open_game, open_order, readings, serve,
+  verdict,
 }
 import ./rules/cut { Cut }
 
@@ -74,7 +75,48 @@ test "an order with a ring shows nothing until the halves have parted" {
   expect card_color(tab, "#slice", 0, 0) == vanilla
   tab.click("Try again")
   wait(50ms)
-  expect captions(tab) == ["6 sides", "No preview"] and card_color(tab, "#slice", 0, 0) is none
+  expect last_try(tab) == "6 sides · 100% alike at Tilt 55°, Swing -45°, Slide 0 mm"
+}
+
+test "the last try is the slice as it was served, until another is served or another order opens" {
+  set_time_limit(180s)
+  tab = open_game()
+  open_order(tab, "Honeycomb")
+  aim(tab, Cut { swing: -45, tilt: 55, slide: 16 })
+  serve(tab)
+  served = places_with(tab, "#slice", vanilla)
+  expect last_try(tab) is none and served.size > 15
+  tab.click("Try again")
+  aim(tab, Cut { swing: -45, tilt: 55 })
+  first = "6 sides · 78% alike at Tilt 55°, Swing -45°, Slide 16 mm"
+  expect last_try(tab) == first and places_with(tab, "#slice", vanilla) == served
+  expect shows_stencil(tab)
+  tab.click("Cut")
+  wait(500ms)
+  expect last_try(tab) == first
+  wait(3s)
+  tab.click("Try again")
+  expect last_try(tab) == "6 sides · 100% alike at Tilt 55°, Swing -45°, Slide 0 mm"
+  open_order(tab, "Kite")
+  expect captions(tab)[1] == "No preview" and card_color(tab, "#slice", 0, 0) is none
+  open_order(tab, "Honeycomb")
+  expect last_try(tab) is none
+}
+
+test "a surprise has a last try until a reload, and an order with a preview has none" {
+  set_time_limit(120s)
+  tab = open_game()
+  serve(tab)
+  tab.click("Try again")
+  expect last_try(tab) is none and tab.is_visible("Preview")
+  tab.click("Chef's surprise, 0 served")
+  aim(tab, Cut { slide: 90 })
+  serve(tab)
+  tab.click("Try again")
+  expect last_try(tab) == "Nothing · 0% alike at Tilt 0°, Swing 0°, Slide 90 mm"
+  tab.reload()
+  tab.click("Chef's surprise, 0 served")
+  expect last_try(tab) is none
 }
 
 test "a perfect hexagon through the ring earns nothing" {
@@ -240,8 +282,11 @@ test "a heart's pinhole has one circle around it, on a phone too" {
     expect pixels >= 12.0 and right - left <= 17
   }
 
+  circled = circle_crossings(tab, pinhole.y)
   tab.click("Try again")
   wait(50ms)
+  expect circle_crossings(tab, pinhole.y) == circled
+  open_order(tab, "Kite")
   expect circle_crossings(tab, pinhole.y).is_empty()
 }
 

@@ -3,13 +3,13 @@ import icons { Icon }
 import ./game
 import ./rules/cut { Cut }
 
-table Dial | label: Str | unit: Str | low: Int | high: Int {
+pub table Dial | label: Str | unit: Str | low: Int | high: Int {
   tilt     | "Tilt"     | "°"       | 0        | 90
   swing    | "Swing"    | "°"       | -180     | 180
   slide    | "Slide"    | " mm"     | -100     | 100
 }
 
-fn Dial.reading(self, cut: Cut) -> Int {
+pub fn Dial.reading(self, cut: Cut) -> Int {
   match self {
     :tilt => cut.tilt
     :swing => cut.swing

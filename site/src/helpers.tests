@@ -53,6 +53,13 @@ pub fn card_color(tab: BrowserTab, card: Str, x: F64, y: F64) -> (Int, Int, Int)
 
 pub fn captions(tab: BrowserTab) -> List<Text> { tab.texts(css("figcaption")) }
 
+pub fn last_try(tab: BrowserTab) -> Text? {
+  if not tab.is_visible("Last try") { return none }
+  (names, values) = (tab.texts(css(".slice dt")), tab.texts(css(".slice dd")))
+  dials = List.filled_by(names.size, i => "{names[i]} {values[i]}")
+  "{captions(tab)[1]} at {dials.join(", ")}"
+}
+
 pub fn verdict(tab: BrowserTab) -> Text { tab.texts(css("#verdict")).join("") }
 
 pub fn serve(tab: BrowserTab) {

@@ -12,17 +12,20 @@ pub type Round {
   pub readonly order: Order,
   pub readonly cut: Cut,
   pub readonly served: Slice?,
+  pub readonly last_try: Slice?,
 }
   // The ticket says where hearts are saved, so it's always the one for the order that's played.
   claim identical(@order, @ticket.order())
   // What's served is always what this order's rules make of the blade where it stands.
   claim if @served is some(slice) { identical(slice, @order.slice(@cut)) }
   claim every method { @ticket == old @ticket }
+  // The last try never follows the blade. It only ever changes to a slice that has been served.
+  claim every method { identical(@last_try, old @last_try) or identical(@last_try, old @served) }
 
 pub fn Round.new(ticket: Ticket) -> Round {
-  claim result.ticket == ticket and result.served is none
+  claim result.ticket == ticket and result.served is none and result.last_try is none
 
-  Round { ticket, order: ticket.order(), cut: opening_cut, served: none }
+  Round { ticket, order: ticket.order(), cut: opening_cut, served: none, last_try: none }
 }
 
 // Once the pudding is cut, the blade stays where it is.
@@ -41,7 +44,9 @@ pub fn Round.serve(edit self) {
 // The blade is left in place, since the next try is usually a small correction.
 pub fn Round.try_again(edit self) {
   claim @served is none and @cut == old @cut
+  claim if old @served is not none and not @order.has_preview() { identical(@last_try, old @served) }
 
+  if @served is not none and not @order.has_preview() { @last_try = @served }
   @served = none
 }
 
