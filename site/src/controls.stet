@@ -4,9 +4,9 @@ import ./game
 import ./rules/cut { Cut }
 
 pub table Dial | label: Str | unit: Str | low: Int | high: Int {
-  tilt     | "Tilt"     | "°"       | 0        | 90
-  swing    | "Swing"    | "°"       | -180     | 180
-  slide    | "Slide"    | " mm"     | -100     | 100
+  tilt         | "Tilt"     | "°"       | 0        | 90
+  swing        | "Swing"    | "°"       | -180     | 180
+  slide        | "Slide"    | " mm"     | -100     | 100
 }
 
 pub fn Dial.reading(self, cut: Cut) -> Int {

@@ -20,7 +20,9 @@ pub type Round {
   claim if @served is some(slice) { identical(slice, @order.slice(@cut)) }
   claim every method { @ticket == old @ticket }
   // The last try never follows the blade. It only ever changes to a slice that has been served.
-  claim every method { identical(@last_try, old @last_try) or identical(@last_try, old @served) }
+  claim every method {
+    identical(@last_try, old @last_try) or identical(@last_try, old @served)
+  }
 
 pub fn Round.new(ticket: Ticket) -> Round {
   claim result.ticket == ticket and result.served is none and result.last_try is none
@@ -44,7 +46,9 @@ pub fn Round.serve(edit self) {
 // The blade is left in place, since the next try is usually a small correction.
 pub fn Round.try_again(edit self) {
   claim @served is none and @cut == old @cut
-  claim if old @served is not none and not @order.has_preview() { identical(@last_try, old @served) }
+  claim if old @served is not none and not @order.has_preview() {
+    identical(@last_try, old @served)
+  }
 
   if @served is not none and not @order.has_preview() { @last_try = @served }
   @served = none

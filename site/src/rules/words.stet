@@ -50,14 +50,14 @@ fn notches(measures: Measures) -> Text {
 }
 
 pub table reaction(verdict: Verdict) -> Str {
-  :struck_ring                  => "Was that a clink? Please tell me that wasn't a clink."
-  :nothing_there                => "It's very minimal. I had hoped that there'd be something to look at."
-  :wrong_pieces => "That's a different thing altogether. Is there another pudding?"
-  :wrong_holes => "Oh dear, the holes. Robin always notices holes, and that's the wrong number."
-  :wrong_sides                  => "Robin will count the sides. Robin always counts."
-  :too_small                    => "Robin will think that I'm stingy. A little more?"
-  :unlike or :wrong_notches     => "If I squint, I can almost… no. No, I can't."
-  :accepted(1)                  => "It's a bit wonky, but then so am I. Thank you!"
-  :accepted(2)                  => "Oh, that's lovely. I can nearly breathe again."
-  :accepted(_)                  => "It's perfect. I may cry into it."
+  :struck_ring              => "Was that a clink? Please tell me that wasn't a clink."
+  :nothing_there            => "It's very minimal. I had hoped that there'd be something to look at."
+  :wrong_pieces             => "That's a different thing altogether. Is there another pudding?"
+  :wrong_holes              => "Oh dear, the holes. Robin always notices holes, and that's the wrong number."
+  :wrong_sides              => "Robin will count the sides. Robin always counts."
+  :too_small                => "Robin will think that I'm stingy. A little more?"
+  :unlike or :wrong_notches => "If I squint, I can almost… no. No, I can't."
+  :accepted(1)              => "It's a bit wonky, but then so am I. Thank you!"
+  :accepted(2)              => "Oh, that's lovely. I can nearly breathe again."
+  :accepted(_)              => "It's perfect. I may cry into it."
 }
