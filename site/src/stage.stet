@@ -26,7 +26,7 @@ live pose = Pose { cut: game.round.cut, angle: game.angle }
 var drag: Drag? = none
 var lit: Handle? = none
 
-live mesh = mesh_of(game.recipe.pudding)
+live mesh = mesh_of(game.recipe.pudding, subject: game.recipe.subject)
 live upper = game.round.served.map(slice => Section.upper(game.recipe, slice.cut))
 
 // This stops changing once the picture is still.

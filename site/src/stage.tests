@@ -276,3 +276,39 @@ test "the blade is bold in front of the fruit when it's turned edge on by hand, 
     expect (color.r, color.g, color.b) == blade_color
   }
 }
+
+// The colors along a level line, at each half millimeter.
+fn colors_across(tab: BrowserTab, from: Int, to: Int, y: F64) -> List<(Int, Int, Int)> {
+  List.filled_by(2 * (to - from), i => {
+    color = stage_color(tab, F64(from) + F64(i) / 2, y)
+    (color.r, color.g, color.b)
+  })
+}
+
+// Each line starts in the jelly, and goes into the fruit beneath the opening blade and the ring.
+test "a requested fruit has nearly its own color through the jelly, and a dark edge" {
+  set_time_limit(120s)
+  tab = open_game()
+  for (name, y, fruit) in [
+    ("Star", -22.0, (255, 216, 60)), ("Crescent", -33.0, (255, 184, 110)),
+    ("Heart", -22.0, (226, 30, 72)),
+  ] {
+    open_order(tab, name)
+    colors = colors_across(tab, -48, 0, y)
+    edge = colors.find_where(color => difference(color, blade_border) < 30) else panic("no edge")
+    expect colors[..edge].all(color => difference(color, fruit) > 60)
+    expect colors[edge..].count(color => difference(color, fruit) < 36) > 10
+  }
+}
+
+// Face on, the blade meets the peach in a circle of radius 16, well inside the peach's own edge.
+test "no line is drawn where the blade meets the fruit" {
+  set_time_limit(120s)
+  tab = open_game()
+  open_order(tab, "Crescent")
+  aim(tab, Cut { tilt: 62, swing: -20, slide: 26 })
+  tab.click("Face on")
+  wait(1s)
+  expect colors_across(tab, -28, -12, -4).all(color => color.0 > 180)
+  expect colors_across(tab, -42, -38, -4).any(color => color.0 < 110)
+}

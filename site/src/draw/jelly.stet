@@ -37,16 +37,19 @@ fn far_to_near(camera: Camera, facets: [Facet]) -> List<Facet> {
   facets.sorted_by(facet => camera.nearness(facet.middle()))
 }
 
+// The light comes from over the viewer's left shoulder.
+pub fn light_for(camera: Camera) -> Point {
+  camera.frame.right * -0.52 + camera.frame.up * 0.42 + camera.frame.out * 0.74
+}
+
 fn paint_facet(pen: Pen, camera: Camera, facet: Facet, opacity: F64) {
   begin_polygon(pen, facet.corners.map(corner => camera.project(corner)))
   for opening in facet.openings {
     trace_polygon(pen, opening.map(corner => camera.project(corner)))
   }
 
-  // The light comes from over the viewer's left shoulder.
-  light = camera.frame.right * -0.52 + camera.frame.up * 0.42 + camera.frame.out * 0.74
   is_near = camera.sees(facet.normal)
-  facing = facet.normal.dot(light) * if is_near { 1.0 } else { -1.0 }
+  facing = facet.normal.dot(light_for(camera)) * if is_near { 1.0 } else { -1.0 }
   gloss = if is_near { (facing / 0.85).clamp(0.0, 1.0).powi(40) * 0.3 } else { 0.0 }
   color = color_of(facet.flavor).deepened((0.85 - facing).clamp(0.0, 1.0) * 0.9).mix(white, gloss)
   fill_with(pen, color.css(opacity: min(opacity + gloss / 3, 1.0)))
@@ -70,7 +73,7 @@ fn paint_contents(pen: Pen, camera: Camera, fruits: [Fruit], side: Wall, ring: R
   for fruit in fruits {
     match fruit {
       :round(ball, flavor) => items.push((camera.nearness(ball.center), :ball(ball, flavor)))
-      :faceted(facets) => {
+      :faceted(facets, _) => {
         for facet in keep_within([side], facets) {
           // The far side of a piece of fruit is seen only where the cut has opened it.
           nearness = camera.nearness(facet.middle())
@@ -103,12 +106,12 @@ fn paint_berry(pen: Pen, camera: Camera, ball: Ball, side: Wall, color: Color) {
   fill_as_ball(pen, camera.project(ball.center), ball.radius * camera.zoom, color)
 }
 
-pub fn fill_as_ball(pen: Pen, center: Spot, radius: F64, color: Color) {
+pub fn fill_as_ball(pen: Pen, center: Spot, radius: F64, color: Color, shade: F64 = 0.4) {
   shine = center + spot(-0.35, 0.4) * radius
   shading = pen.create_radial_gradient(shine.x, shine.y, 0, center.x, center.y, radius * 1.05)
   shading.add_color_stop(0, color.mix(white, 0.75).css())
   shading.add_color_stop(0.3, color.css())
-  shading.add_color_stop(1, color.mix(shadow, 0.4).css())
+  shading.add_color_stop(1, color.mix(shadow, shade).css())
   pen.fill_style = shading
   pen.fill()
 }

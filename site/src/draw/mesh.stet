@@ -1,5 +1,6 @@
 // The surfaces of a pudding, for drawing it in the round. The rules never use these.
 import ../rules/pudding { Filling, Flavor, Pudding }
+import ../rules/shape { Subject }
 import ../rules/solid { Ball, Solid, facet }
 import ../rules/space { Point, Wall, clip_to, middle_of }
 
@@ -11,12 +12,18 @@ pub data Facet { corners: List<Point>, openings: List<List<Point>>, normal: Poin
 // A sharp edge of a facet that has this normal.
 pub data Crease { from: Point, to: Point, normal: Point }
 
-pub type Fruit = round(Ball, Flavor) | faceted(List<Facet>)
+pub type Fruit = round(Ball, Flavor) | faceted(List<Facet>, List<Crease>)
 
 // `floor` is the height of the plate.
-pub data Mesh { jelly: List<Facet>, creases: List<Crease>, fruit: List<Fruit>, floor: F64 }
+pub data Mesh {
+  jelly: List<Facet>,
+  creases: List<Crease>,
+  fruit: List<Fruit>,
+  is_fruit_requested: Bool,
+  floor: F64,
+}
 
-pub fn mesh_of(pudding: Pudding) -> Mesh {
+pub fn mesh_of(pudding: Pudding, subject: Subject = :whole_face) -> Mesh {
   surface = mold_surface(pudding) + hollow_surface(pudding)
   var jelly = List<Facet>()
   for i, layer in pudding.layers {
@@ -30,6 +37,7 @@ pub fn mesh_of(pudding: Pudding) -> Mesh {
     jelly,
     creases: pudding.mold.flat_map(solid => creases_of(solid)) + mouths,
     fruit: pudding.fillings.map(filling => fruit_of(filling)),
+    is_fruit_requested: subject != :whole_face,
     floor: surface.flat_map(part => part.corners.map(corner => corner.y)).min() else 0.0,
   }
 }
@@ -94,7 +102,7 @@ fn rim_of(corners: [Point], normal: Point) -> List<Crease> {
 
 fn fruit_of(filling: Filling) -> Fruit {
   if filling.solid is :ball(ball) { return :round(ball, filling.flavor) }
-  :faceted(facets_of(filling.solid, flavor: filling.flavor))
+  :faceted(facets_of(filling.solid, flavor: filling.flavor), creases_of(filling.solid))
 }
 
 pub fn keep_within(walls: [Wall], facets: [Facet]) -> List<Facet> {

@@ -4,6 +4,7 @@ import ../rules/order { Slice }
 import ../rules/ring { Ring }
 import ../rules/space { Frame, Spot, circle_around, polar, spot }
 import ./camera { Angle, Camera }
+import ./fruit { paint_requested_fruit }
 import ./jelly { paint_jelly, paint_ring }
 import ./mesh { Mesh, keep_within }
 import ./motion { eased, jiggle }
@@ -89,6 +90,7 @@ fn paint_half(
   is_facing = camera.sees(half.section.wall.normal)
   if not is_facing { paint_face_in_place(pen, camera, half.section, ring) }
   paint_jelly(pen, camera, mesh, half.section.wall, ring, firmness: open)
+  paint_requested_fruit(pen, camera, mesh, half.section.wall, ring)
   if is_facing { paint_face_in_place(pen, camera, half.section, ring) }
 
   // A ring that was struck is left standing out of the face.

@@ -7,6 +7,7 @@ import ../rules/ring { Ring }
 import ../rules/space { Frame, Spot, Wall, point, polar, spot }
 import ./camera { Angle, Camera }
 import ./colors { marker, shadow }
+import ./fruit { clip_to_fruit, paint_requested_fruit }
 import ./handles { Handle, blade_radius, slide_heading }
 import ./jelly { paint_jelly, paint_ring }
 import ./mesh { Mesh }
@@ -44,12 +45,23 @@ pub fn paint_aiming(pen: Pen, scene: Scene) {
   }
 
   paint_jelly(pen, camera, scene.mesh, far_side.flipped(), scene.ring)
+  if scene.mesh.is_fruit_requested { paint_fruit_and_blade(pen, camera, scene, far_side) }
 
   // The ring glints through whatever is in front of it, so that it's never lost from sight.
   pen.global_alpha = 0.5
   if scene.ring is some(ring) { paint_ring(pen, camera, ring) }
   paint_blade_edge(pen, camera, wall, scene.mesh.floor)
   pen.restore()
+}
+
+// The blade is painted again where the fruit has covered it, so it's still seen to pass through.
+fn paint_fruit_and_blade(pen: Pen, camera: Camera, scene: Scene, far_side: Wall) {
+  paint_requested_fruit(pen, camera, scene.mesh, far_side, scene.ring)
+  pen.save()
+  clip_to_fruit(pen, camera, scene.mesh, far_side)
+  paint_blade(pen, camera, scene.cut.wall(), scene.mesh.floor)
+  pen.restore()
+  paint_requested_fruit(pen, camera, scene.mesh, far_side.flipped(), scene.ring)
 }
 
 pub fn paint_plate(pen: Pen, camera: Camera, height: F64) {
