@@ -326,23 +326,35 @@ dialog p { color: inherit; }
 
 /* Where the picture is small, the last try's readings stand beside it and take no more height. */
 @media (max-width: 860px), (max-height: 680px) {
-  .cards .last-try { grid-template-columns: auto 52px; justify-content: space-evenly; }
-  .last-try :is(h2, figcaption) { grid-column: 1 / -1; }
-  .last-try dl { order: 0; flex-direction: column; }
+  .last-try dl {
+    position: absolute;
+    inset: 4px 5px 24px auto;
+    flex-direction: column;
+    justify-content: space-between;
+    font-size: 0.7rem;
+    text-align: end;
+  }
 }
 
 @media (max-width: 860px) {
-  .table { padding: 10px 12px 20px; }
-  header { gap: 6px 0; }
+  .table { gap: 6px; padding: 6px 12px; }
+  header { gap: 4px 0; }
   h1 { font-size: 1.3rem; }
   hgroup p { font-size: 0.75rem; }
-  .cards { gap: 4px 8px; }
-  .cards figure { padding: 5px 4px; }
+  .cards { gap: 2px 8px; }
+  .cards figure { padding: 4px; }
   .cards canvas { width: 100px; }
-  #verdict { font-size: 0.8rem; }
-  .stage footer p { display: none; }
-  .controls { gap: 8px; }
+  #verdict { font-size: 0.8rem; line-height: 1.3; }
+  .controls { gap: 6px; }
   .dials { padding-block: 2px; }
+  .actions button { height: 44px; }
+
+  /* The cards' headings and the stage's buttons go in corners that the pictures leave empty. */
+  .cards h2 { position: absolute; inset: 6px auto auto 8px; font-size: 0.6rem; letter-spacing: 0.02em; }
+  .stage { position: relative; }
+  .stage footer { position: absolute; inset: auto 0 0; justify-content: space-between; pointer-events: none; }
+  .stage footer button { pointer-events: auto; }
+  .stage footer p { display: none; }
 
   nav {
     order: 1;
@@ -362,7 +374,7 @@ dialog p { color: inherit; }
   main {
     flex: none;
     grid-template: "suitor" "cards" "stage" "controls" / minmax(0, 1fr);
-    gap: 6px;
+    gap: 4px;
     width: min(100%, 520px);
     margin-inline: auto;
   }

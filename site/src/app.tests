@@ -1,5 +1,6 @@
 import test_tabs { css, open_blank_tab, open_tab, wait }
-import ./helpers { aim, current_order, open_game, open_order, serve }
+import ./helpers { aim, current_order, expect_fit_on_phone, open_game, open_order, serve }
+import ./rules/cut { Cut }
 import ./rules/menu { recipes }
 
 with test_tabs
@@ -81,4 +82,24 @@ test "on a short laptop screen, Cut is in view without scrolling" {
   tab.resize(1280, 620)
   button = tab.bounding_box("Cut")
   expect button.y + button.height < 620.0
+}
+
+test "at 390 by 800, every order fits without scrolling, with its hint and its last try too" {
+  set_time_limit(180s)
+  tab = open_game()
+  tab.resize(390, 800)
+  for recipe in recipes {
+    open_order(tab, recipe.name)
+    expect_fit_on_phone(tab)
+    tab.click("Hint")
+    expect_fit_on_phone(tab)
+  }
+
+  aim(tab, Cut { tilt: 90, swing: -180, slide: -100 })
+  serve(tab)
+  expect_fit_on_phone(tab)
+  tab.click("Try again")
+  expect_fit_on_phone(tab)
+  tab.click("Chef's surprise, 0 served")
+  expect_fit_on_phone(tab)
 }

@@ -73,3 +73,11 @@ pub fn open_order(tab: BrowserTab, name: Str) {
 }
 
 pub fn current_order(tab: BrowserTab) -> Text { tab.name_of(css(".order[aria-current]")) }
+
+// The pudding was 366 pixels wide before the page was made to fit.
+pub fn expect_fit_on_phone(tab: BrowserTab) {
+  page = tab.bounding_box(css(".table"))
+  expect page.y == 0.0 and page.height <= 800.0
+  expect tab.bounding_box(css("#stage")).width >= 366.0
+  expect not tab.overflows_horizontally(css("html, figure, .actions button"))
+}

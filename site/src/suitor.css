@@ -73,8 +73,8 @@ p {
 }
 
 @media (max-width: 860px) {
-  .suitor { grid-template-columns: 60px minmax(0, 1fr); }
-  .speech { min-height: 96px; padding: 8px 12px; }
+  .suitor { grid-template-columns: 52px minmax(0, 1fr); gap: 10px; }
+  .speech { min-height: 84px; padding: 5px 10px; }
   h2 { margin: 0; font-size: 1.1rem; }
   p { font-size: 0.85rem; line-height: 1.3; }
 }
