@@ -46,31 +46,34 @@ pub fn berry(flavor: Flavor, x: F64, y: F64, z: F64, radius: F64 = 10.0) -> Fill
 }
 
 // Five ribs around an axis that's at right angles to the frame.
-pub fn starfruit(frame: Frame) -> List<Filling> {
+pub fn starfruit(frame: Frame, size: F64 = 1.0) -> List<Filling> {
   List.filled_by(5, i => {
     degrees = 90.0 + 72.0 * F64(i)
     rib = [polar(15, degrees - 36), polar(36, degrees), polar(15, degrees + 36)]
-    ends = [frame.place(spot(0, 0), height: -58.0), frame.place(spot(0, 0), height: 58.0)]
-    waist = rib.flat_map(at => [frame.place(at, height: -22.0), frame.place(at, height: 22.0)])
+    ends = [-58.0, 58.0].map(height => frame.place(spot(0, 0), height: height * size))
+    waist = rib.flat_map(at => {
+      [-22.0, 22.0].map(height => frame.place(at * size, height: height * size))
+    })
+
     Filling { solid: block(waist + ends), flavor: :starfruit }
   })
 }
 
 // A plum that's pressed into a peach, which leaves a crescent of peach in the frame.
-pub fn peach_and_plum(frame: Frame) -> List<Filling> {
+pub fn peach_and_plum(frame: Frame, size: F64 = 1.0) -> List<Filling> {
   [
-    Filling { solid: ball(frame.place(spot(-6, -4)), 34), flavor: :peach },
-    Filling { solid: ball(frame.place(spot(12, 3)), 28), flavor: :plum },
+    Filling { solid: ball(frame.place(spot(-6, -4) * size), 34 * size), flavor: :peach },
+    Filling { solid: ball(frame.place(spot(12, 3) * size), 28 * size), flavor: :plum },
   ]
 }
 
 // Two scoops on a cone, which make a heart in the frame. A small third one fills the gap between.
-pub fn cherry_sundae(frame: Frame) -> List<Filling> {
+pub fn cherry_sundae(frame: Frame, size: F64 = 1.0) -> List<Filling> {
   solids = [
-    cone(frame.place(spot(0, -1)), 36.5, frame.place(spot(0, -48)), 0),
-    ball(frame.place(spot(0, 4)), 17),
-    ball(frame.place(spot(-18, 14)), 24),
-    ball(frame.place(spot(18, 14)), 24),
+    cone(frame.place(spot(0, -1) * size), 36.5 * size, frame.place(spot(0, -48) * size), 0),
+    ball(frame.place(spot(0, 4) * size), 17 * size),
+    ball(frame.place(spot(-18, 14) * size), 24 * size),
+    ball(frame.place(spot(18, 14) * size), 24 * size),
   ]
 
   solids.map(solid => Filling { solid, flavor: :cherry })

@@ -92,3 +92,14 @@ pub fn Order.slice(self, cut: Cut) -> Slice {
   verdict = decide(not @recipe.is_safe(cut), found, measure(@request), fit.likeness)
   Slice { cut, face, rim, shape, found, fit, verdict }
 }
+
+// The search for a fair order asks this often, so it traces only what it must.
+pub fn Order.is_passed_by(self, cut: Cut) -> Bool {
+  claim result == (@slice(cut).verdict.hearts() > 0)
+
+  if not @recipe.is_safe(cut) { return false }
+  shape = @recipe.shape(cut)
+  (found, wanted) = (measure(shape), measure(@request))
+  decide(false, found, wanted, 100).hearts() > 0
+    and decide(false, found, wanted, best_fit(shape, @request).likeness).hearts() > 0
+}

@@ -90,14 +90,16 @@ pub fn Ring.stays_with(self, half: Wall) -> Bool {
   (half.normal.y, half.normal.x, half.normal.z) > (0.0, 0.0, 0.0)
 }
 
-// Where a cut goes through the ring, as circles in the cut's frame. They're only for drawing, and
-// take the band to be a close string of beads.
-pub fn Ring.marks_on(self, cut: Wall) -> List<List<Spot>> {
+// The band as a close string of beads, and then the stone.
+pub fn Ring.beads(self) -> List<Ball> {
   centers = @band.frame().circle(F64(@band.radius), 96)
-  beads = centers.map(center => Ball { center, radius: F64(@band.thickness) })
   stone = Ball { center: @stone.center.point(), radius: F64(@stone.thickness) }
+  centers.map(center => Ball { center, radius: F64(@band.thickness) }) + [stone]
+}
+
+// Where a cut goes through the ring, as circles in the cut's frame. They're only for drawing.
+pub fn Ring.marks_on(self, cut: Wall) -> List<List<Spot>> {
   frame = cut.frame()
-  circles =
-    (beads + [stone]).map(ball => ball.circle_on(cut, 20).map(place => frame.flatten(place)))
+  circles = @beads().map(ball => ball.circle_on(cut, 20).map(place => frame.flatten(place)))
   circles.filter(circle => not circle.is_empty())
 }

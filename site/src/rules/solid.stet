@@ -83,6 +83,21 @@ pub fn Ball.circle_on(self, wall: Wall, steps: Size) -> List<Point> {
   frame.circle((@radius * @radius - height * height).sqrt(), steps)
 }
 
+// A point is at least this far outside the solid. Inside, it's the depth, and is negative.
+pub fn Solid.height_of(self, place: Point) -> F64 {
+  curved = match self {
+    :block(_) => -far
+    :ball(ball) => (place - ball.center).length() - ball.radius
+    :cone(cone) => {
+      slope = (cone.base_radius - cone.top_radius) / cone.height
+      radius = cone.base_radius - slope * (place - cone.frame.origin).dot(cone.frame.out)
+      (cone.frame.flatten(place).length() - radius) / (1 + slope * slope).sqrt()
+    }
+  }
+
+  max(curved, @flat_walls().map(wall => wall.height_of(place)).max() else curved)
+}
+
 fn Solid.flat_walls(self) -> List<Wall> {
   match self {
     :block(walls) => walls

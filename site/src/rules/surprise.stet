@@ -10,7 +10,7 @@ import ./round { opening_cut }
 import ./solid { Solid }
 import ./space { Point, point }
 
-// A surprise is fair if a cut that's this many steps off, on any one slider, still passes.
+// An order is fair if a cut that's this many steps off, on any one slider, still passes.
 const leeway = 3
 
 const jellies: List<Flavor> = [:caramel, :strawberry, :mint, :blueberry, :orange]
@@ -27,7 +27,8 @@ pub fn surprise(number: Int) -> Order {
   var molds = Molds()
   loop {
     order = Order.of(propose(edit rng, edit molds, sides) else continue) else continue
-    if order.request.sides() == sides and is_fair(order) { return order }
+    is_wanted = order.request.sides() == sides and order.request.area() > 2500.0
+    if is_wanted and is_fair(order) { return order }
   }
 }
 
@@ -84,7 +85,7 @@ fn pour(edit rng: Rng) -> List<Layer> {
   stripes(-56, 56, [flavors[0], :vanilla, flavors[1]])
 }
 
-table polygon_name(sides: Int) -> Str {
+pub table polygon_name(sides: Int) -> Str {
   3    => "Three corners"
   4    => "Four corners"
   5    => "Five corners"
@@ -93,13 +94,13 @@ table polygon_name(sides: Int) -> Str {
   else => "Eight corners"
 }
 
-fn is_fair(order: Order) -> Bool {
-  best = order.recipe.chefs_cut
-  near = [i16(-leeway), i16(leeway)].flat_map(step => {
+pub fn near_cuts(best: Cut) -> List<Cut> {
+  [i16(-leeway), i16(leeway)].flat_map(step => {
     [best.nudged(swing: step), best.nudged(tilt: step), best.nudged(slide: step)]
   })
+}
 
-  order.request.area() > 2500.0
-    and near.all(cut => order.slice(cut).verdict.hearts() > 0)
-    and order.slice(opening_cut).verdict.hearts() == 0
+pub fn is_fair(order: Order) -> Bool {
+  near_cuts(order.recipe.chefs_cut).all(cut => order.is_passed_by(cut))
+    and not order.is_passed_by(opening_cut)
 }
