@@ -50,6 +50,7 @@ pub live progress = if @phase == :parting { @progress_before_cut } else { @saved
 tested claim match @ticket {
   :menu(position) => @saved.value.hearts_for(recipes[position].name) >= @hearts
   :surprise(number) => @hearts == 0 or @saved.value.surprises >= number
+  :course(_, _) => true
 }
 
 task set_first_pudding_down { restart_clock() }
@@ -81,6 +82,7 @@ pub fn open_next() {
     :menu(_) if @is_last => @is_ending_shown = true
     :menu(position) => open(:menu(position + 1))
     :surprise(_) => open_surprise()
+    :course(_, _) => {}
   }
 }
 

@@ -62,5 +62,6 @@ pub fn Progress.credit(edit self, round: Round) {
   match round.ticket {
     :menu(position) => @record(recipes[position].name, hearts)
     :surprise(number) => @surprises = max(@surprises, u32.of(number) else @surprises)
+    :course(_, _) => {}
   }
 }

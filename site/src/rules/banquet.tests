@@ -1,0 +1,93 @@
+import json
+import ./cut { Cut }
+import ./menu { recipes }
+import ./progress { Progress }
+
+fn served(ticket: Ticket, cut: Cut) -> Round {
+  var round = Round(ticket)
+  round.aim(cut)
+  round.serve()
+  round
+}
+
+fn make_cut(edit banquets: Banquets, cut: Cut) {
+  is_allowed = banquets.charge(served(banquets.ticket(), cut))
+  expect is_allowed
+}
+
+fn make_perfect_cut(edit banquets: Banquets) {
+  make_cut(edit banquets, banquets.ticket().order().recipe.chefs_cut)
+}
+
+test "in each of the first 21 banquets, the six chef's cuts score 24" {
+  set_time_limit(120s)
+  var banquets = Banquets()
+  for number in 1..=21 {
+    banquets.start(number)
+    for _ in 0..6 {
+      expect banquets.scores().size == number - 1
+      make_perfect_cut(edit banquets)
+      banquets.move_on(banquets.ticket())
+    }
+  }
+
+  expect banquets.scores() == List.filled(21, 24)
+}
+
+test "a touch uses two puddings, or the last one, and then nothing more can be done" {
+  var banquets = Banquets()
+  for _ in 0..2 { banquets.move_on(banquets.ticket()) }
+  touch = Cut { tilt: 55, swing: -45, slide: 24 }
+  make_perfect_cut(edit banquets)
+  for left in [9, 7, 5, 3, 1, 0] {
+    make_cut(edit banquets, touch)
+    expect banquets.present().puddings == left
+  }
+
+  (ended, ticket) = (copy banquets, banquets.ticket())
+  answers = [banquets.charge(served(ticket, touch)), banquets.set_angle(ticket)]
+  banquets.move_on(ticket)
+  expect answers == [false, false] and banquets == ended and banquets.scores() == [3]
+}
+
+test "the chef's angle limits later cuts on its own course, and takes no hearts away" {
+  var banquets = Banquets()
+  make_perfect_cut(edit banquets)
+  _ = banquets.set_angle(banquets.ticket())
+  make_perfect_cut(edit banquets)
+  banquets.move_on(banquets.ticket())
+  _ = banquets.set_angle(banquets.ticket())
+  make_perfect_cut(edit banquets)
+  banquets.move_on(banquets.ticket())
+  make_perfect_cut(edit banquets)
+  expect banquets.present().hearts == [3, 1, 3, 0, 0, 0] and banquets.present().puddings == 8
+}
+
+test "a banquet is only changed by its own course, and changes nothing on the menu" {
+  var banquets = Banquets(), progress = Progress()
+  perfect = recipes[6].chefs_cut
+  for ticket in [Ticket.menu(6), :surprise(1), :course(1, 1), :course(2, 0)] {
+    answers = [banquets.charge(served(ticket, perfect)), banquets.set_angle(ticket)]
+    banquets.move_on(ticket)
+    expect answers == [false, false]
+  }
+
+  banquets.start(2)
+  progress.credit(served(:course(1, 0), perfect))
+  expect banquets == Banquets() and progress == Progress()
+}
+
+test "what's saved reads back the same, and a save that breaks the rules isn't read" {
+  var banquets = Banquets()
+  _ = banquets.set_angle(banquets.ticket())
+  make_perfect_cut(edit banquets)
+  expect json.decode<Banquets>(json.encode(banquets)) == banquets
+  for text in [
+    `{"all":[]}`,
+    `{"all":[{},{}]}`,
+    `{"all":[{"puddings":13}]}`,
+    `{"all":[{"hearts":[3]}]}`,
+  ] {
+    expect json.try_decode<Banquets>(text) is none
+  }
+}
