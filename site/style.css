@@ -57,6 +57,12 @@ h1 em {
   font-weight: 400;
 }
 
+.banquet-bar p { color: var(--cream); font-weight: 600; }
+.puddings { display: inline-flex; margin-inline-end: 6px; color: var(--gold); vertical-align: -0.15em; }
+.puddings span { display: flex; }
+.puddings svg { width: 1.1em; height: 1.1em; }
+.puddings .used { color: rgb(190 140 165 / 0.35); }
+
 nav {
   display: flex;
   gap: 4px;
@@ -80,6 +86,7 @@ nav {
 .order:not(.by-eye) + .by-eye { margin-inline-start: 10px; }
 .order[aria-current] { box-shadow: inset 0 0 0 1.5px var(--rose); }
 
+.order.banquet { width: 58px; }
 .order > svg { width: 1.2em; height: 1.2em; }
 .order small { color: var(--faint); font-size: 10px; line-height: 1; }
 
@@ -247,6 +254,7 @@ main {
 .actions button {
   flex: 1;
   height: 46px;
+  padding-inline: 10px;
   font-size: 1rem;
 }
 
@@ -347,7 +355,9 @@ dialog p { color: inherit; }
   #verdict { font-size: 0.8rem; line-height: 1.3; }
   .controls { gap: 6px; }
   .dials { padding-block: 2px; }
+  .actions { gap: 6px; }
   .actions button { height: 44px; }
+  .puddings { font-size: 0.9em; }
 
   /* The cards' headings and the stage's buttons go in corners that the pictures leave empty. */
   .cards h2 { position: absolute; inset: 6px auto auto 8px; font-size: 0.6rem; letter-spacing: 0.02em; }
@@ -368,6 +378,8 @@ dialog p { color: inherit; }
     min-width: 0;
   }
 
+  .order.banquet { flex: none; width: 42px; }
+  .order.banquet small { font-size: 9px; }
   .order .hearts { font-size: 6.5px; }
   .order:not(.by-eye) + .by-eye { margin-inline-start: 4px; }
 

@@ -1,6 +1,9 @@
 // A Heart in the Pudding: tilt one flat cut so that the slice shows the shape that's asked for.
+import widgets/dialog { ConfirmDialog }
+import ./banquet_bar { BanquetBar }
 import ./cards { Cards }
 import ./controls { Controls }
+import ./ledger
 import ./menu_bar { MenuBar }
 import ./ending { Ending }
 import ./game
@@ -10,15 +13,19 @@ import ./sound { Sound }
 import ./stage { Stage }
 
 // Nothing else can write to the browser's storage, so saved hearts only come from a round.
-claim never uses Storage.set except [game.save_hearts, sound.toggle_sound]
+claim never uses Storage.set except [game.save_hearts, ledger.change, sound.toggle_sound]
 
 view Page() {
   <div class="table dark" on.keydown={press_key(event)}>
     <header>
-      <hgroup>
-        <h1>"A Heart " <em>"in the"</em> " Pudding"</h1>
-        <p>"One flat cut. Make the slice match the order."</p>
-      </hgroup>
+      if game.is_course {
+        <BanquetBar/>
+      } else {
+        <hgroup>
+          <h1>"A Heart " <em>"in the"</em> " Pudding"</h1>
+          <p>"One flat cut. Make the slice match the order."</p>
+        </hgroup>
+      }
       <MenuBar/>
       <div class="tools"><Sound/><Help/></div>
     </header>
@@ -29,5 +36,6 @@ view Page() {
       <Controls/>
     </main>
     if game.is_ending_shown { <Ending/> }
+    <ConfirmDialog/>
   </div>
 }

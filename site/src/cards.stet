@@ -6,6 +6,7 @@ import ./draw/card { card_width, paint_request, paint_slice }
 import ./draw/motion { eased }
 import ./draw/pen { fresh_pen }
 import ./game
+import ./ledger
 import ./rules/verdict { measure }
 import ./rules/words { counts, explain }
 
@@ -14,7 +15,9 @@ pub view Cards() {
     <RequestCard/>
     <SliceCard/>
     <p id="verdict" class.passed={game.shown?.verdict is some(:accepted(_))}>
-      if game.shown is some(slice) {
+      if game.is_course and ledger.is_stuck {
+        "The banquet can't go on until it can be saved. Reload to try again."
+      } else if game.shown is some(slice) {
         {explain(game.order, slice)}
       } else {
         "Judge this one by eye, and keep clear of the ring."

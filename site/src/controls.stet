@@ -1,6 +1,7 @@
 // The sliders that place the blade, and the button that cuts.
 import icons { Icon }
 import ./game
+import ./rules/course { course_count }
 import ./rules/cut { Cut }
 
 pub table Dial | label: Str | unit: Str | low: Int | high: Int {
@@ -32,31 +33,55 @@ fn ask_for_help(event: PointerEvent) {
   if game.is_hint_shown { game.borrow_angle() } else { game.show_hint() }
 }
 
+live onward = match game.ticket {
+  :course(_, position) => if position == course_count - 1 { "Finish" } else { "Move on" }
+  else => if game.is_last { "Pop the question" } else { "Next order" }
+}
+
 pub view Controls() {
   <section class="controls">
-    <fieldset class="dials" aria-label="The blade" disabled={game.phase != :aiming}>
+    <fieldset
+      class="dials"
+      aria-label="The blade"
+      disabled={game.phase != :aiming or game.is_banquet_over}
+    >
       for dial in Dial.all { <Slider dial={dial}/> }
     </fieldset>
     <div class="actions">
-      if game.phase == :revealed and game.hearts > 0 {
+      if game.is_banquet_over {
+        <button class="primary" disabled>"The banquet is over"</button>
+      } else if game.phase == :revealed and game.hearts > 0 {
         <button on.click={game.try_again()}>"Try again"</button>
         <button class="primary" autofocus on.click={game.open_next()}>
-          if game.is_last { "Pop the question" } else { "Next order" }
+          {@onward}
           <Icon name={icons.arrow_right}/>
         </button>
       } else if game.phase == :revealed {
+        if game.is_course { <MoveOn/> }
         <button class="primary" autofocus on.click={game.try_again()}>"Try again"</button>
       } else {
         <button class="help" disabled={game.phase == :parting} on.click={ask_for_help(event)}>
           <Icon name={icons.chef_hat}/>
           if game.is_hint_shown { "Set the angle" } else { "Hint" }
         </button>
+        if game.is_course { <MoveOn/> }
         <button class="primary" aria-disabled={game.phase == :parting} on.click={game.serve()}>
           <Icon name={icons.slice}/>"Cut"
         </button>
       }
     </div>
   </section>
+}
+
+// Asking about a course with no hearts would give the verdict away, so this waits for it. The rest
+// of a double click would be meant for the next course.
+view MoveOn() {
+  <button
+    disabled={game.phase == :parting}
+    on.click={if event.click_count <= 1 { game.open_next() }}
+  >
+    {@onward}
+  </button>
 }
 
 view Slider(dial: Dial) {

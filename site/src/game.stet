@@ -1,7 +1,10 @@
 // The state of the game.
 import storage
+import widgets/dialog
 import ./draw/camera { Angle }
 import ./draw/motion { eased }
+import ./ledger
+import ./rules/banquet { Banquets }
 import ./rules/cut { Cut }
 import ./rules/menu { recipes }
 import ./rules/progress { Progress }
@@ -29,6 +32,7 @@ pub live order = @round.order
 pub live recipe = @order.recipe
 
 pub live is_last = @ticket == :menu(recipes.size - 1)
+pub live is_course = @ticket is :course(_, _)
 pub live hearts = @round.hearts()
 
 pub live phase: Phase = if @round.served is none {
@@ -46,14 +50,32 @@ pub live shown = if @phase == :parting and not @order.has_preview() { none } els
 var progress_before_cut = Progress()
 pub live progress = if @phase == :parting { @progress_before_cut } else { @saved.value }
 
+// So would a banquet's puddings.
+var banquets_before_cut = Banquets()
+
+pub live banquets = if @is_course and @phase == :parting {
+  @banquets_before_cut
+} else {
+  ledger.banquets
+}
+
+pub live is_banquet_over = @is_course and @banquets.present().is_over()
+
 // Whatever the open round has won is in the saved progress. Every page test checks this.
 tested claim match @ticket {
   :menu(position) => @saved.value.hearts_for(recipes[position].name) >= @hearts
   :surprise(number) => @hearts == 0 or @saved.value.surprises >= number
-  :course(_, _) => true
+  :course(number, position) => ledger.banquets.all[number - 1].hearts[position] >= @hearts
 }
 
 task set_first_pudding_down { restart_clock() }
+
+// The course on the table is always the banquet's present one, whichever tab moved on.
+task follow_banquet {
+  restart on ledger.banquets.ticket()
+
+  if @is_course and @ticket != ledger.banquets.ticket() { open(ledger.banquets.ticket()) }
+}
 
 action restart_clock() {
   restart if running
@@ -71,6 +93,7 @@ action restart_clock() {
 
 pub fn open(wanted: Ticket) {
   glide.stop()
+  leave_course.stop()
   @round = Round(wanted)
   @angle = Angle {}
   @is_hint_shown = false
@@ -82,13 +105,36 @@ pub fn open_next() {
     :menu(_) if @is_last => @is_ending_shown = true
     :menu(position) => open(:menu(position + 1))
     :surprise(_) => open_surprise()
-    :course(_, _) => {}
+    :course(_, _) => leave_course()
   }
 }
 
 pub fn open_surprise() {
   leave_ending()
   open(@saved.value.next_surprise())
+}
+
+pub fn open_banquet() {
+  if not @is_course { open(ledger.banquets.ticket()) }
+}
+
+action leave_course() {
+  skip if running
+
+  if @phase == :parting { return }
+  (from, banquet) = (@ticket, @banquets.present())
+  if banquet.hearts[banquet.course] == 0 {
+    is_sure = await dialog.confirm(
+      "Leave this course with no hearts?",
+      detail: "You can't come back to it, and leftover puddings only count if all six courses pass.",
+      accept: "Leave it",
+      decline: "Stay",
+    )
+
+    if not is_sure { return }
+  }
+
+  ledger.move_on(from)
 }
 
 pub fn leave_ending() { @is_ending_shown = false }
@@ -102,11 +148,16 @@ pub fn aim(cut: Cut) { @round.aim(cut) }
 
 pub fn serve() {
   if @phase != :aiming { return }
+  var played = @round
+  played.serve()
+
+  // A course's slice is only served once it has been paid for.
+  if @is_course { @banquets_before_cut = ledger.charge(played) else return }
   glide.stop()
-  @round.serve()
+  @round = played
   restart_clock()
   @progress_before_cut = @saved.value
-  if @hearts > 0 { save_hearts() }
+  if @hearts > 0 and not @is_course { save_hearts() }
 }
 
 fn save_hearts() {

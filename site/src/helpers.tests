@@ -1,6 +1,6 @@
 // What the page tests share.
 import test_tabs { BrowserTab, TestColor, css, open_tab, wait }
-import ./rules/cut { Cut }
+import ./rules/cut { Cut, Slide, Swing, Tilt }
 
 pub fn open_game() -> BrowserTab {
   tab = open_tab("/")
@@ -80,4 +80,42 @@ pub fn expect_fit_on_phone(tab: BrowserTab) {
   expect page.y == 0.0 and page.height <= 800.0
   expect tab.bounding_box(css("#stage")).width >= 366.0
   expect not tab.overflows_horizontally(css("html, figure, .actions button"))
+}
+
+pub fn open_banquet(tab: BrowserTab) {
+  tab.click("Banquet")
+  wait(2s)
+}
+
+pub fn reload(tab: BrowserTab) {
+  tab.reload()
+  tab.set_frame_rate(4)
+}
+
+// The cut is given as tilt, swing and slide.
+pub fn cut_at(tab: BrowserTab, cut: (Tilt, Swing, Slide)) {
+  aim(tab, Cut { tilt: cut.0, swing: cut.1, slide: cut.2 })
+  serve(tab)
+}
+
+pub fn press(tab: BrowserTab, button: Str) {
+  tab.click(button)
+  wait(1s)
+}
+
+// The course's name, and how the banquet stands.
+pub fn standing(tab: BrowserTab) -> Text {
+  "{tab.texts(css(".speech h2")).join("")}: {tab.texts(css(".banquet-bar p")).join("")}"
+}
+
+pub const perfect_cuts: List<(Tilt, Swing, Slide)> = [
+  (62, -20, -4), (32, -135, 12), (55, -45, 0), (55, 60, 0), (55, 135, 0), (64, 70, -8),
+]
+
+// Makes the perfect cut on each of these courses of Banquet 1, and leaves it.
+pub fn play_perfectly(tab: BrowserTab, from: Size, to: Size) {
+  for position in from..to {
+    cut_at(tab, perfect_cuts[position])
+    press(tab, if position == 5 { "Finish" } else { "Move on" })
+  }
 }

@@ -31,6 +31,15 @@ pub view MenuBar() {
       <Icon name={icons.infinity}/>
       <small>"{game.progress.surprises}"</small>
     </button>
+    <button
+      class="plain order by-eye banquet"
+      aria-current={if game.is_course { "step" } else { none }}
+      data-tip="Six courses, and a dozen puddings"
+      on.click={game.open_banquet()}
+    >
+      <Icon name={icons.utensils}/>
+      <small>"Banquet"</small>
+    </button>
     <Tooltips/>
   </nav>
 }

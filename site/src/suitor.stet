@@ -30,7 +30,12 @@ pub view Suitor() {
         <h2>{game.recipe.name}<small>"The chef whispers"</small></h2>
         <p>{game.recipe.hint}</p>
       } else {
-        <h2>{game.recipe.name}</h2>
+        <h2>
+          {game.recipe.name}
+          if game.ticket is :course(_, position) {
+            <HeartRow hearts={game.banquets.present().hearts[position]}/>
+          }
+        </h2>
         <p>{game.recipe.plea}</p>
       }
     </div>

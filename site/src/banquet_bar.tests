@@ -1,0 +1,104 @@
+// Playing a banquet.
+import test_tabs { BrowserTab, css, wait }
+import ./helpers {
+  aim, captions, current_order, cut_at, expect_fit_on_phone, last_try, open_banquet, open_game,
+  open_order, perfect_cuts, play_perfectly, press, readings, reload, standing, verdict,
+}
+import ./rules/cut { Cut }
+
+with test_tabs
+
+fn heading(tab: BrowserTab) -> Text { tab.texts(css("h1")).join("") }
+
+test "a reload gives no pudding back, a course keeps its best, and the last pudding ends it" {
+  set_time_limit(240s)
+  tab = open_game()
+  open_banquet(tab)
+  expect heading(tab) == "Banquet 1 · Course 1 of 6" and current_order(tab) == "Banquet"
+  play_perfectly(tab, 0, 2)
+  aim(tab, Cut { tilt: 55, swing: -45, slide: 24 })
+  tab.click("Cut")
+  wait(500ms)
+  expect standing(tab) == "Honeycomb: 10 puddings left · 6 hearts" and tab.is_disabled("Move on")
+  expect tab.count(css(".puddings .used")) == 2
+  reload(tab)
+  open_banquet(tab)
+  expect standing(tab) == "Honeycomb: 8 puddings left · 6 hearts"
+  expect heading(tab) == "Banquet 1 · Course 3 of 6" and last_try(tab) is none
+  cut_at(tab, (55, -45, 16))
+  press(tab, "Try again")
+  tab.type("Slide", "0")
+  open_banquet(tab)
+  expect standing(tab) == "Honeycomb: 7 puddings left · 6 hearts"
+  expect last_try(tab) == "6 sides · 78% alike at Tilt 55°, Swing -45°, Slide 16 mm"
+  for position in [2, 3, 4] {
+    play_perfectly(tab, position, position + 1)
+    expect last_try(tab) is none and captions(tab)[1] == "No preview"
+  }
+
+  expect standing(tab) == "Heart: 4 puddings left · 15 hearts"
+  cut_at(tab, (77, 36, -11))
+  press(tab, "Try again")
+  cut_at(tab, (60, 47, -4))
+  press(tab, "Try again")
+  expect tab.count(css(".speech .earned")) == 2
+  cut_at(tab, (59, 40, -4))
+  expect standing(tab) == "Heart: 0 puddings left · 17 hearts"
+}
+
+test "a winning cut's hearts wait for the halves to part" {
+  tab = open_game()
+  open_banquet(tab)
+  aim(tab, Cut { tilt: 62, swing: -20, slide: -4 })
+  tab.click("Cut")
+  wait(500ms)
+  expect standing(tab) == "Crescent: 12 puddings left · 0 hearts"
+  expect tab.count(css(".earned")) == 0 and captions(tab)[1] == "No preview"
+  wait(2s)
+  expect standing(tab) == "Crescent: 11 puddings left · 3 hearts"
+  expect tab.count(css("nav .earned")) == 0 and tab.stored(:local, "pudding") is none
+}
+
+test "leaving a course with no hearts asks first, and the others can still be played" {
+  set_time_limit(240s)
+  tab = open_game()
+  open_banquet(tab)
+  tab.type("Tilt", "30")
+  before = tab.screen()
+  press(tab, "Move on")
+  expect tab.is_visible("Leave this course with no hearts?")
+  press(tab, "Stay")
+  expect tab.screen() == before and tab.stored(:local, "banquets") is none
+  press(tab, "Move on")
+  press(tab, "Leave it")
+  play_perfectly(tab, 1, 6)
+  expect standing(tab) == "Heart: 7 puddings left · 15 hearts"
+}
+
+test "a double click on Move on leaves one course, and one with hearts isn't asked about" {
+  tab = open_game()
+  open_banquet(tab)
+  cut_at(tab, perfect_cuts[0])
+  press(tab, "Try again")
+  tab.double_click("Move on")
+  wait(1s)
+  expect standing(tab) == "Kite: 11 puddings left · 3 hearts"
+  expect not tab.is_visible("Leave this course with no hearts?")
+}
+
+test "a touch with the last pudding is shown, and no further cut can be made" {
+  set_time_limit(240s)
+  tab = open_game()
+  open_banquet(tab)
+  for _ in 0..11 {
+    cut_at(tab, (8, 90, 24))
+    press(tab, "Try again")
+  }
+
+  expect standing(tab) == "Crescent: 1 pudding left · 0 hearts"
+  for button in ["Move on", "Leave it", "Move on", "Leave it"] { press(tab, button) }
+  cut_at(tab, (55, -45, 24))
+  expect verdict(tab) == "The blade touched the ring, so the shape doesn't matter."
+  expect standing(tab) == "Honeycomb: 0 puddings left · 0 hearts" and tab.is_visible("Served")
+  expect not tab.is_visible("Try again") and not tab.is_visible("Cut")
+}

@@ -1,0 +1,66 @@
+// A banquet, against reloads and other tabs.
+import test_tabs { css, role, wait }
+import ./helpers {
+  captions, cut_at, open_banquet, open_game, perfect_cuts, press, reload, serve, standing, verdict,
+}
+
+with test_tabs
+
+test "two tabs share a banquet" {
+  set_time_limit(120s)
+  (first, second) = (open_game(), open_game())
+  for tab in [first, second] { open_banquet(tab) }
+  cut_at(first, perfect_cuts[0])
+  expect standing(second) == "Crescent: 11 puddings left · 3 hearts"
+  press(first, "Move on")
+  expect standing(second) == "Kite: 11 puddings left · 3 hearts"
+  cut_at(second, perfect_cuts[1])
+  for tab in [first, second] { expect standing(tab) == "Kite: 10 puddings left · 6 hearts" }
+}
+
+test "two tabs that cut at once each pay, and two that move on at once leave just one course" {
+  set_time_limit(120s)
+  (first, second) = (open_game(), open_game())
+  for tab in [first, second] { open_banquet(tab) }
+  for tab in [first, second] { tab.click("Cut") }
+  wait(4s)
+  for tab in [first, second] { press(tab, "Move on") }
+  expect second.is_visible("Leave it")
+  press(first, "Leave it")
+  expect not second.is_visible("Leave it")
+  for tab in [first, second] { expect standing(tab) == "Kite: 10 puddings left · 0 hearts" }
+}
+
+test "a tab that hasn't heard of a move can't cut the old course, and shows no slice of it" {
+  tab = open_game()
+  open_banquet(tab)
+  tab.store(:local, "banquets", `{"all":[{"course":1,"puddings":9}]}`, is_heard: false)
+  cut_at(tab, perfect_cuts[0])
+  expect standing(tab) == "Kite: 9 puddings left · 0 hearts" and captions(tab)[1] == "No preview"
+}
+
+test "a tab on the menu is left alone when another moves on" {
+  (first, second) = (open_game(), open_game())
+  open_banquet(first)
+  press(first, "Move on")
+  press(first, "Leave it")
+  expect second.texts(css(".speech h2")) == ["Oval"]
+}
+
+test "a cut that can't be saved isn't served, since a reload would give its pudding back" {
+  set_time_limit(120s)
+  tab = open_game()
+  open_banquet(tab)
+  tab.set_storage_full(true)
+  cut_at(tab, perfect_cuts[0])
+  expect captions(tab)[1] == "No preview" and tab.count(role(:alert)) == 1
+  expect standing(tab) == "Crescent: 12 puddings left · 0 hearts"
+  expect verdict(tab) == "The banquet can't go on until it can be saved. Reload to try again."
+  tab.set_storage_full(false)
+  serve(tab)
+  expect captions(tab)[1] == "No preview" and tab.stored(:local, "banquets") is none
+  reload(tab)
+  open_banquet(tab)
+  cut_at(tab, perfect_cuts[0])
+  expect standing(tab) == "Crescent: 11 puddings left · 3 hearts"
+}
