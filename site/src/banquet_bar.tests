@@ -2,7 +2,7 @@
 import test_tabs { BrowserTab, css, wait }
 import ./helpers {
   aim, captions, current_order, cut_at, expect_fit_on_phone, last_try, open_banquet, open_game,
-  open_order, perfect_cuts, play_perfectly, press, readings, reload, standing, verdict,
+  open_order, perfect_cuts, play_perfectly, press, readings, reload, serve, standing, verdict,
 }
 import ./rules/cut { Cut }
 
@@ -101,4 +101,34 @@ test "a touch with the last pudding is shown, and no further cut can be made" {
   expect verdict(tab) == "The blade touched the ring, so the shape doesn't matter."
   expect standing(tab) == "Honeycomb: 0 puddings left · 0 hearts" and tab.is_visible("Served")
   expect not tab.is_visible("Try again") and not tab.is_visible("Cut")
+}
+
+test "the chef's angle limits a course to one heart, through a reload and another order" {
+  set_time_limit(240s)
+  tab = open_game()
+  open_banquet(tab)
+  for button in ["Hint", "Set the angle"] { press(tab, button) }
+  expect tab.is_visible("From then on, a cut on this course earns one heart at most.")
+  press(tab, "No, thanks")
+  expect readings(tab) == "8°, 90°, 24 mm" and tab.stored(:local, "banquets") is none
+  for button in ["Set the angle", "Take the help"] { press(tab, button) }
+  expect readings(tab) == "62°, -20°, 24 mm"
+  reload(tab)
+  open_order(tab, "Oval")
+  open_banquet(tab)
+  expect verdict(tab) == "The chef set the angle, so a cut earns one heart at most."
+  cut_at(tab, perfect_cuts[0])
+  expect captions(tab)[1] == "Curved · 100% alike" and tab.count(css(".speech .earned")) == 1
+  expect verdict(tab) == "That passes, but the chef set the angle, so it earns one heart."
+
+  open_order(tab, "Crescent")
+  for button in ["Hint", "Set the angle"] { press(tab, button) }
+  tab.type("Slide", "-4")
+  serve(tab)
+  expect current_order(tab) == "Crescent, 3 hearts"
+
+  open_banquet(tab)
+  for button in ["Move on", "Hint"] { press(tab, button) }
+  play_perfectly(tab, 1, 6)
+  expect standing(tab) == "Heart: 6 puddings left · 16 hearts"
 }

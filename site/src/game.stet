@@ -33,7 +33,12 @@ pub live recipe = @order.recipe
 
 pub live is_last = @ticket == :menu(recipes.size - 1)
 pub live is_course = @ticket is :course(_, _)
-pub live hearts = @round.hearts()
+
+pub live hearts = if @is_course {
+  @banquets_before_cut.present().limit(@round.hearts())
+} else {
+  @round.hearts()
+}
 
 pub live phase: Phase = if @round.served is none {
   :aiming
@@ -60,6 +65,10 @@ pub live banquets = if @is_course and @phase == :parting {
 }
 
 pub live is_banquet_over = @is_course and @banquets.present().is_over()
+
+// Whether the one-heart limit applies to the slice on the table, or else to the next cut.
+pub live is_limited = @is_course
+  and (if @phase == :aiming { @banquets } else { @banquets_before_cut }).present().is_angle_set
 
 // Whatever the open round has won is in the saved progress. Every page test checks this.
 tested claim match @ticket {
@@ -94,6 +103,7 @@ action restart_clock() {
 pub fn open(wanted: Ticket) {
   glide.stop()
   leave_course.stop()
+  borrow_angle.stop()
   @round = Round(wanted)
   @angle = Angle {}
   @is_hint_shown = false
@@ -141,8 +151,23 @@ pub fn leave_ending() { @is_ending_shown = false }
 
 pub fn show_hint() { @is_hint_shown = true }
 
-// The slide is still left to the player.
-pub fn borrow_angle() { aim(Cut { ..@recipe.chefs_cut, slide: @round.cut.slide }) }
+// The slide is still left to the player. In a banquet, the limit is saved before the angle is seen.
+pub action borrow_angle() {
+  skip if running
+
+  if @is_course and not @is_limited {
+    is_sure = await dialog.confirm(
+      "Let the chef set the angle?",
+      detail: "From then on, a cut on this course earns one heart at most.",
+      accept: "Take the help",
+      decline: "No, thanks",
+    )
+
+    if not is_sure or not ledger.set_angle(@ticket) { return }
+  }
+
+  aim(Cut { ..@recipe.chefs_cut, slide: @round.cut.slide })
+}
 
 pub fn aim(cut: Cut) { @round.aim(cut) }
 

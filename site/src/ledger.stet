@@ -27,6 +27,8 @@ fn change(make_change: pure fn(edit Banquets) -> Bool) -> Banquets? {
 
 pub fn charge(round: Round) -> Banquets? { change(it => it.charge(round)) }
 
+pub fn set_angle(ticket: Ticket) -> Bool { change(it => it.set_angle(ticket)) is not none }
+
 pub fn move_on(from: Ticket) {
   _ = change(it => {
     it.move_on(from)

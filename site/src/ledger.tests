@@ -1,7 +1,8 @@
 // A banquet, against reloads and other tabs.
 import test_tabs { css, role, wait }
 import ./helpers {
-  captions, cut_at, open_banquet, open_game, perfect_cuts, press, reload, serve, standing, verdict,
+  captions, cut_at, open_banquet, open_game, perfect_cuts, press, readings, reload, serve, standing,
+  verdict,
 }
 
 with test_tabs
@@ -63,4 +64,28 @@ test "a cut that can't be saved isn't served, since a reload would give its pudd
   open_banquet(tab)
   cut_at(tab, perfect_cuts[0])
   expect standing(tab) == "Crescent: 11 puddings left · 3 hearts"
+}
+
+test "a limit from another tab applies to later cuts, heard of or not, and not to one that's served" {
+  set_time_limit(120s)
+  (first, second) = (open_game(), open_game())
+  for tab in [first, second] { open_banquet(tab) }
+  cut_at(first, perfect_cuts[0])
+  for button in ["Hint", "Set the angle", "Take the help"] { press(second, button) }
+  expect verdict(first) == "That's worth all three hearts."
+  second.close()
+  press(first, "Move on")
+  limited = `{"all":[{"course":1,"puddings":11,"hearts":[3,0,0,0,0,0],"is_angle_set":true}]}`
+  first.store(:local, "banquets", limited, is_heard: false)
+  cut_at(first, perfect_cuts[1])
+  expect standing(first) == "Kite: 10 puddings left · 4 hearts"
+  expect first.count(css(".speech .earned")) == 1
+}
+
+test "the angle isn't given if its limit can't be saved" {
+  tab = open_game()
+  open_banquet(tab)
+  tab.set_storage_full(true)
+  for button in ["Hint", "Set the angle", "Take the help"] { press(tab, button) }
+  expect readings(tab) == "8°, 90°, 24 mm"
 }

@@ -54,7 +54,8 @@ pub view Sound() {
     if game.phase == :parting {
       play(squelch)
     } else {
-      for note in tune_for(slice.verdict) { play(note) }
+      verdict: Verdict = if game.hearts > 0 { :accepted(game.hearts) } else { slice.verdict }
+      for note in tune_for(verdict) { play(note) }
     }
   }
 

@@ -36,7 +36,7 @@ fn paint_stage(pen: Pen) {
   ring = game.recipe.ring
   if game.round.served is some(slice) and not slice.is_miss() and @upper is some(upper) {
     paint_parting(pen, @mesh, ring, slice, upper, game.angle, game.seconds)
-    paint_confetti(pen, 14 * slice.verdict.hearts(), game.seconds - game.reveal_time)
+    paint_confetti(pen, 14 * game.hearts, game.seconds - game.reveal_time)
   } else {
     lean = jiggle(game.seconds)
     paint_aiming(pen, Scene {

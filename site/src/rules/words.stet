@@ -15,7 +15,7 @@ pub fn counts(measures: Measures) -> Text {
 }
 
 // What's right or wrong with a slice. It suits a preview as well as a cut that's been made.
-pub fn explain(order: Order, slice: Slice) -> Text {
+pub fn explain(order: Order, slice: Slice, is_limited: Bool = false) -> Text {
   (found, wanted) = (slice.found, measure(order.request))
   match slice.verdict {
     :struck_ring => "The blade touched the ring, so the shape doesn't matter."
@@ -36,6 +36,7 @@ pub fn explain(order: Order, slice: Slice) -> Text {
     :wrong_notches => "Its edge has {notches(found)}, and should have at least {notches(wanted)}."
     :too_small => "It's too small: under half of the request's area."
     :unlike => "It needs to be {pass_marks[0]}% alike to pass."
+    :accepted(_) if is_limited => "That passes, but the chef set the angle, so it earns one heart."
     :accepted(3) => "That's worth all three hearts."
     :accepted(hearts) => "That passes. Another heart takes {pass_marks[hearts]}%."
   }
