@@ -152,13 +152,13 @@ main {
   font-size: 0.82rem;
 }
 
-.table button:not(.primary, .ghost, .plain) {
+.table button:not(.primary, .ghost, .plain, th *) {
   border-color: rgb(255 235 245 / 0.2);
   background: var(--panel);
   color: inherit;
 }
 
-.table button:not(.primary, .ghost, .plain):hover { background: rgb(255 235 245 / 0.16); }
+.table button:not(.primary, .ghost, .plain, th *):hover { background: rgb(255 235 245 / 0.16); }
 
 .cards {
   grid-area: cards;
@@ -303,7 +303,6 @@ dialog {
 .tools { display: flex; }
 .tools button[aria-pressed]:not(:hover) { background: none; }
 .how-to { font-size: 0.92rem; }
-.how-to h2 { outline: none; }
 .how-to ul { margin-block: 0 12px; }
 .how-to li + li { margin-top: 4px; }
 dialog p { color: inherit; }
@@ -326,6 +325,52 @@ dialog p { color: inherit; }
 .ending h2 { font-size: 2.2rem; }
 .tally { color: var(--gold); }
 
+dialog h2[tabindex] { outline: none; }
+.closing { text-align: center; }
+.closing > * + * { margin-block: 10px 0; }
+.closing h2 { font-size: 1.6rem; }
+
+.courses {
+  display: grid;
+  grid-template-columns: repeat(3, minmax(0, 1fr));
+  gap: 6px;
+  padding: 0;
+}
+
+.courses li {
+  display: grid;
+  justify-items: center;
+  gap: 2px;
+  margin: 0;
+  padding: 6px 2px;
+  border-radius: var(--radius);
+  background: #fffaf4;
+  color: #4a1730;
+}
+
+.courses canvas { width: 64px; }
+.courses .name { font-size: 0.78rem; font-weight: 600; }
+
+.remark {
+  display: grid;
+  grid-template-columns: 52px 1fr;
+  align-items: center;
+  gap: 12px;
+  font-style: italic;
+  text-align: start;
+}
+
+.remark p { margin: 0; }
+.scores { max-height: 200px; }
+.scores :is(table, thead, tr, th, td) { --row-background: #3a1531; background: #3a1531; }
+.scores :is(th, td):last-child { padding-inline-end: 12px; }
+.scores .badge { margin: 0 8px; background: var(--gold); color: #4a1730; }
+
+@media (max-width: 1240px) {
+  .order { width: 35px; }
+  .puddings { display: none; }
+}
+
 @media (min-width: 861px) and (max-height: 680px) {
   .table { padding-block: 8px; }
   main { row-gap: 8px; }
@@ -347,8 +392,10 @@ dialog p { color: inherit; }
 @media (max-width: 860px) {
   .table { gap: 6px; padding: 6px 12px; }
   header { gap: 4px 0; }
-  h1 { font-size: 1.3rem; }
+  h1 { font-size: min(1.3rem, 5vw); }
   hgroup p { font-size: 0.75rem; }
+  .banquet-bar h1 { font-size: min(1.15rem, 4.7vw); }
+  .banquet-bar p { font-size: 0.85rem; }
   .cards { gap: 2px 8px; }
   .cards figure { padding: 4px; }
   .cards canvas { width: 100px; }
@@ -357,7 +404,6 @@ dialog p { color: inherit; }
   .dials { padding-block: 2px; }
   .actions { gap: 6px; }
   .actions button { height: 44px; }
-  .puddings { font-size: 0.9em; }
 
   /* The cards' headings and the stage's buttons go in corners that the pictures leave empty. */
   .cards h2 { position: absolute; inset: 6px auto auto 8px; font-size: 0.6rem; letter-spacing: 0.02em; }

@@ -2,12 +2,14 @@
 import widgets/dialog { ConfirmDialog }
 import ./banquet_bar { BanquetBar }
 import ./cards { Cards }
+import ./closing_card { ClosingCard }
 import ./controls { Controls }
 import ./ledger
 import ./menu_bar { MenuBar }
 import ./ending { Ending }
 import ./game
 import ./help { Help, press_key }
+import ./scores { Scores }
 import ./suitor { Suitor }
 import ./sound { Sound }
 import ./stage { Stage }
@@ -27,7 +29,7 @@ view Page() {
         </hgroup>
       }
       <MenuBar/>
-      <div class="tools"><Sound/><Help/></div>
+      <div class="tools"><Scores/><Sound/><Help/></div>
     </header>
     <main>
       <Suitor/>
@@ -36,6 +38,7 @@ view Page() {
       <Controls/>
     </main>
     if game.is_ending_shown { <Ending/> }
+    if game.is_closing_card_shown { <ClosingCard/> }
     <ConfirmDialog/>
   </div>
 }

@@ -1,8 +1,9 @@
 // Playing a banquet.
 import test_tabs { BrowserTab, css, wait }
 import ./helpers {
-  aim, captions, current_order, cut_at, expect_fit_on_phone, last_try, open_banquet, open_game,
-  open_order, perfect_cuts, play_perfectly, press, readings, reload, serve, standing, verdict,
+  aim, captions, closing, courses, current_order, cut_at, expect_fit_on_phone, last_try,
+  open_banquet, open_game, open_order, perfect_cuts, play_perfectly, press, readings, reload, serve,
+  standing, verdict,
 }
 import ./rules/cut { Cut }
 
@@ -43,7 +44,10 @@ test "a reload gives no pudding back, a course keeps its best, and the last pudd
   press(tab, "Try again")
   expect tab.count(css(".speech .earned")) == 2
   cut_at(tab, (59, 40, -4))
-  expect standing(tab) == "Heart: 0 puddings left · 17 hearts"
+  expect standing(tab) == "Heart: 0 puddings left · 17 hearts" and tab.is_visible("Served")
+  press(tab, "See the score")
+  expect closing(tab) == "Banquet 1 scored 17: 17 hearts, and no puddings left."
+  expect courses(tab).last() == "Heart 2"
 }
 
 test "a winning cut's hearts wait for the halves to part" {
@@ -73,6 +77,8 @@ test "leaving a course with no hearts asks first, and the others can still be pl
   press(tab, "Leave it")
   play_perfectly(tab, 1, 6)
   expect standing(tab) == "Heart: 7 puddings left · 15 hearts"
+  expect closing(tab)
+    == "Banquet 1 scored 15: 15 hearts. A course wasn't passed, so there's nothing for the 7 puddings left."
 }
 
 test "a double click on Move on leaves one course, and one with hearts isn't asked about" {
@@ -97,10 +103,22 @@ test "a touch with the last pudding is shown, and no further cut can be made" {
 
   expect standing(tab) == "Crescent: 1 pudding left · 0 hearts"
   for button in ["Move on", "Leave it", "Move on", "Leave it"] { press(tab, button) }
-  cut_at(tab, (55, -45, 24))
+  aim(tab, Cut { tilt: 55, swing: -45, slide: 24 })
+  tab.click("Cut")
+
+  // Nothing shows the end before the halves have parted.
+  wait(600ms)
+  tab.click("Banquet")
+  expect tab.count(css(".closing")) == 0 and not tab.is_visible("See the score")
+  wait(4s)
   expect verdict(tab) == "The blade touched the ring, so the shape doesn't matter."
   expect standing(tab) == "Honeycomb: 0 puddings left · 0 hearts" and tab.is_visible("Served")
   expect not tab.is_visible("Try again") and not tab.is_visible("Cut")
+  press(tab, "See the score")
+  expect closing(tab) == "Banquet 1 scored 0: 0 hearts, and no puddings left."
+  press(tab, "Start Banquet 2")
+  expect heading(tab) == "Banquet 2 · Course 1 of 6"
+  expect standing(tab) == "New moon: 12 puddings left · 0 hearts"
 }
 
 test "the chef's angle limits a course to one heart, through a reload and another order" {
@@ -130,5 +148,30 @@ test "the chef's angle limits a course to one heart, through a reload and anothe
   open_banquet(tab)
   for button in ["Move on", "Hint"] { press(tab, button) }
   play_perfectly(tab, 1, 6)
-  expect standing(tab) == "Heart: 6 puddings left · 16 hearts"
+  expect closing(tab) == "Banquet 1 scored 22: 16 hearts, plus 6 puddings left."
+  expect courses(tab)[..2] == ["Crescent 1", "Kite 3"]
+}
+
+test "a banquet fits without scrolling at 390 by 800, and Cut is in view on a short laptop screen" {
+  set_time_limit(240s)
+  tab = open_game()
+  tab.resize(390, 800)
+  open_banquet(tab)
+  for button in ["Hint", "Set the angle", "Take the help"] {
+    press(tab, button)
+    expect_fit_on_phone(tab)
+  }
+
+  for cut in [perfect_cuts[1], perfect_cuts[0]] {
+    cut_at(tab, cut)
+    expect_fit_on_phone(tab)
+    press(tab, "Try again")
+    expect_fit_on_phone(tab)
+  }
+
+  for height in [620, 690, 730] {
+    tab.resize(1280, height)
+    button = tab.bounding_box("Cut")
+    expect button.y + button.height < F64(height)
+  }
 }

@@ -24,6 +24,9 @@ pub var angle = Angle {}
 pub var is_hint_shown = false
 pub var is_ending_shown = false
 
+// The banquet whose closing card was asked for. The card goes once any tab starts the next.
+var closed_banquet: Int? = none
+
 // The seconds since the pudding was set down or cut, which stop at `rest_time`.
 pub var seconds = 0.0
 
@@ -65,6 +68,9 @@ pub live banquets = if @is_course and @phase == :parting {
 }
 
 pub live is_banquet_over = @is_course and @banquets.present().is_over()
+
+pub live is_closing_card_shown =
+  @closed_banquet == @banquets.number() and @banquets.present().is_over()
 
 // Whether the one-heart limit applies to the slice on the table, or else to the next cut.
 pub live is_limited = @is_course
@@ -125,8 +131,20 @@ pub fn open_surprise() {
 }
 
 pub fn open_banquet() {
-  if not @is_course { open(ledger.banquets.ticket()) }
+  leave_ending()
+  if @banquets.present().is_over() {
+    @closed_banquet = @banquets.number()
+  } else if not @is_course {
+    open(ledger.banquets.ticket())
+  }
 }
+
+pub fn start_banquet(number: Int) {
+  ledger.start(number)
+  open_banquet()
+}
+
+pub fn leave_closing_card() { @closed_banquet = none }
 
 action leave_course() {
   skip if running
@@ -145,6 +163,7 @@ action leave_course() {
   }
 
   ledger.move_on(from)
+  if @is_banquet_over { open_banquet() }
 }
 
 pub fn leave_ending() { @is_ending_shown = false }

@@ -119,3 +119,15 @@ pub fn play_perfectly(tab: BrowserTab, from: Size, to: Size) {
     press(tab, if position == 5 { "Finish" } else { "Move on" })
   }
 }
+
+pub fn closing(tab: BrowserTab) -> Text {
+  tab.texts(css(".closing h2, .closing .tally")).join(": ")
+}
+
+// Each course on the closing card, with its hearts.
+pub fn courses(tab: BrowserTab) -> List<Text> {
+  names = tab.texts(css(".courses .name"))
+  List.filled_by(names.size, i => {
+    "{names[i]} {tab.count(css(".courses li:nth-child({i + 1}) .earned"))}"
+  })
+}

@@ -35,3 +35,10 @@ pub fn move_on(from: Ticket) {
     true
   })
 }
+
+pub fn start(number: Int) {
+  _ = change(it => {
+    it.start(number)
+    true
+  })
+}

@@ -3,12 +3,12 @@ import ./game
 import ./menu_bar { HeartRow }
 import ./rules/words { reaction }
 
-table Mood   | mouth: Literal                        | brows: Literal {
-  nervous    | "M41 68q4.5-4 9 0t9 0"                | "M31 39l12-4M69 39l-12-4"
-  breathless | "M46 68a4 4 0 1 0 8 0a4 4 0 1 0-8 0z" | "M31 35l12-3M69 35l-12-3"
-  delighted  | "M38 64h24q-2 11-12 11t-12-11z"       | "M31 36q6-5 12-1M69 36q-6-5-12-1"
-  glum       | "M41 71q9-8 18 0"                     | "M31 40l12-5M69 40l-12-5"
-  aghast     | "M43 70a7 8 0 1 1 14 0q0 5-7 5t-7-5z" | "M31 34l12-5M69 34l-12-5"
+pub table Mood | mouth: Literal                        | brows: Literal {
+  nervous      | "M41 68q4.5-4 9 0t9 0"                | "M31 39l12-4M69 39l-12-4"
+  breathless   | "M46 68a4 4 0 1 0 8 0a4 4 0 1 0-8 0z" | "M31 35l12-3M69 35l-12-3"
+  delighted    | "M38 64h24q-2 11-12 11t-12-11z"       | "M31 36q6-5 12-1M69 36q-6-5-12-1"
+  glum         | "M41 71q9-8 18 0"                     | "M31 40l12-5M69 40l-12-5"
+  aghast       | "M43 70a7 8 0 1 1 14 0q0 5-7 5t-7-5z" | "M31 34l12-5M69 34l-12-5"
 }
 
 live mood: Mood = match (game.phase, game.round.served?.verdict) {
@@ -42,7 +42,7 @@ pub view Suitor() {
   </section>
 }
 
-view Portrait(mood: Mood) {
+pub view Portrait(mood: Mood) {
   <svg
     class="portrait {mood.name}"
     viewBox="0 0 100 110"

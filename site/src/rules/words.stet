@@ -1,4 +1,5 @@
 // What the page says about a slice.
+import ./banquet { Banquet }
 import ./order { Order, Slice }
 import ./verdict { Measures, Verdict, measure, pass_marks }
 
@@ -61,4 +62,22 @@ pub table reaction(verdict: Verdict) -> Str {
   :accepted(1)              => "It's a bit wonky, but then so am I. Thank you!"
   :accepted(2)              => "Oh, that's lovely. I can nearly breathe again."
   :accepted(_)              => "It's perfect. I may cry into it."
+}
+
+// How a finished banquet's score is made up.
+pub fn reckoning(banquet: Banquet) -> Text {
+  hearts = banquet.hearts.sum().with_noun("heart", "hearts")
+  puddings = banquet.puddings.with_noun("pudding", "puddings")
+  if banquet.puddings == 0 { return "{hearts}, and no puddings left." }
+  if banquet.is_all_passed() { return "{hearts}, plus {puddings} left." }
+  "{hearts}. A course wasn't passed, so there's nothing for the {puddings} left."
+}
+
+pub fn closing_remark(banquet: Banquet) -> Text {
+  match (banquet.is_all_passed(), banquet.score()) {
+    (true, 24) => "Six puddings, six perfect slices. They're carrying the chef around the room!"
+    (true, _) => "Every guest was served, and Robin squeezed my hand under the table."
+    (false, 0) => "Nobody got any dessert. Robin is passing round a packet of mints."
+    (false, _) => "Some of it was lovely. I'll tell the others that we ran out of spoons."
+  }
 }
