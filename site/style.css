@@ -321,7 +321,7 @@ dialog p { color: inherit; }
   stroke: none;
 }
 
-.ending .actions { width: 100%; }
+.ending .actions { flex-wrap: wrap; width: 100%; }
 .ending h2 { font-size: 2.2rem; }
 .tally { color: var(--gold); }
 

@@ -1,5 +1,7 @@
 import test_tabs { css, open_blank_tab, open_tab, wait }
-import ./helpers { aim, current_order, expect_fit_on_phone, open_game, open_order, serve }
+import ./helpers {
+  aim, current_order, expect_fit_on_phone, open_game, open_order, press, serve, standing,
+}
 import ./rules/cut { Cut }
 import ./rules/menu { recipes }
 
@@ -102,4 +104,15 @@ test "at 390 by 800, every order fits without scrolling, with its hint and its l
   expect_fit_on_phone(tab)
   tab.click("Chef's surprise, 0 served")
   expect_fit_on_phone(tab)
+}
+
+test "the ending offers the banquet" {
+  set_time_limit(120s)
+  tab = open_game()
+  open_order(tab, "Heart")
+  aim(tab, recipes[11].chefs_cut)
+  serve(tab)
+  for button in ["Pop the question", "To the banquet"] { press(tab, button) }
+  expect standing(tab) == "Crescent: 12 puddings left · 0 hearts"
+  expect not tab.is_visible("Robin said yes.")
 }

@@ -11,8 +11,10 @@ pub view Ending() {
     <p>"The ring turned up on the third spoonful, without a scratch. Alby has had to sit down."</p>
     <p class="tally">"You've earned {game.progress.total()} of {3 * recipes.size} hearts."</p>
     <p>"They'll be back every anniversary, and the chef has no end of surprises."</p>
+    <p>"And there's a wedding banquet to cater, with only a dozen puddings."</p>
     <div class="actions">
       <button on.click={game.leave_ending()}>"Close"</button>
+      <button on.click={game.open_banquet()}>"To the banquet"</button>
       <button class="primary" on.click={game.open_surprise()}>"Surprise me"</button>
     </div>
   </Dialog>

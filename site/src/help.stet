@@ -3,6 +3,7 @@ import icons { Icon }
 import widgets/dialog { Dialog }
 import widgets/shortcuts { Command, Listener }
 import ./game
+import ./rules/banquet { dozen }
 import ./rules/verdict { pass_marks }
 
 // Each press of a key turns the plate by this many degrees.
@@ -56,7 +57,21 @@ pub view Help() {
           "It earns a heart at {pass_marks[0]}% alike, two at {pass_marks[1]}% and three at {pass_marks[2]}%."
         </li>
         <li>
-          "From order 7 there's no preview, and a cut that touches the ring fails. Look edge on to check that it's clear."
+          "From order 7 there's no preview, and a cut that touches the ring fails. Look edge on to check that it's clear. After Try again, Last try shows the slice that you served, and where the blade was."
+        </li>
+      </ul>
+      <h3>"The banquet"</h3>
+      <ul class="banquet-rules">
+        <li>
+          "Six courses, all by eye, and {dozen} puddings. Every cut uses one, and touching the ring uses two."
+        </li>
+        <li>"A course keeps its best hearts. You may move on at any time, but never back."</li>
+        <li>"A hint is free. Set the angle limits that course's later cuts to one heart."</li>
+        <li>
+          "It ends after the sixth course, or when the puddings run out. You score your hearts, plus one for each pudding left if all six passed."
+        </li>
+        <li>
+          "Each banquet is played once, and is saved as you go. The trophy lists your scores."
         </li>
       </ul>
       <shortcuts.Sheet commands={commands}/>

@@ -38,3 +38,11 @@ test "the help gives the rule for notches" {
     "If the order has notches, the slice needs at least as many, and extra ones only cost likeness. If it has none, the slice must have none.",
   ]
 }
+
+test "the help gives the banquet's rules, and tells of the last try" {
+  tab = open_game()
+  tab.click("How to play")
+  expect tab.texts(css(".banquet-rules li"))[0]
+    == "Six courses, all by eye, and 12 puddings. Every cut uses one, and touching the ring uses two."
+  expect tab.has_text(css(".how-to"), "Last try shows the slice that you served")
+}
