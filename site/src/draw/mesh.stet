@@ -14,17 +14,19 @@ pub data Crease { from: Point, to: Point, normal: Point }
 
 pub type Fruit = round(Ball, Flavor) | faceted(List<Facet>, List<Crease>)
 
-// `floor` is the height of the plate.
+// `tunnel_mouths` go around both ends of a hollow, and `floor` is the height of the plate.
 pub data Mesh {
   jelly: List<Facet>,
   creases: List<Crease>,
+  tunnel_mouths: List<Crease>,
   fruit: List<Fruit>,
   is_fruit_requested: Bool,
   floor: F64,
 }
 
 pub fn mesh_of(pudding: Pudding, subject: Subject = :whole_face) -> Mesh {
-  surface = mold_surface(pudding) + hollow_surface(pudding)
+  lining = hollow_surface(pudding)
+  surface = mold_surface(pudding) + lining
   var jelly = List<Facet>()
   for i, layer in pudding.layers {
     for part in keep_within(pudding.band(i), surface) {
@@ -36,6 +38,11 @@ pub fn mesh_of(pudding: Pudding, subject: Subject = :whole_face) -> Mesh {
   Mesh {
     jelly,
     creases: pudding.mold.flat_map(solid => creases_of(solid)) + mouths,
+    tunnel_mouths: lining
+      .flat_map(part => rim_of(part.corners, part.normal))
+      .filter(
+        edge => pudding.mold.all(solid => solid.height_of(edge.from.mix(edge.to, 0.5)) > -0.01)
+      ),
     fruit: pudding.fillings.map(filling => fruit_of(filling)),
     is_fruit_requested: subject != :whole_face,
     floor: surface.flat_map(part => part.corners.map(corner => corner.y)).min() else 0.0,

@@ -60,3 +60,9 @@ test "so it is for a blade that runs along a surface, and so are that surface's 
     for slide in -100..=100 { expect_own_surfaces(recipe.pudding, mesh, Cut { slide }) }
   }
 }
+
+test "a tunnel has a mouth at each end, and nothing else is taken for one" {
+  mouths = mesh_of(pierced).tunnel_mouths
+  expect mouths.size == 8 and mouths.count(edge => edge.from.y > 49.0 and edge.to.y > 49.0) == 4
+  expect mouths.count(edge => edge.from.y < -49.0 and edge.to.y < -49.0) == 4
+}

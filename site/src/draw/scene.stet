@@ -4,7 +4,7 @@ import ../rules/cut { Cut }
 import ../rules/order { Slice }
 import ./section { Section, paint_face_in_place }
 import ../rules/ring { Ring }
-import ../rules/space { Frame, Spot, Wall, point, polar, spot }
+import ../rules/space { Frame, Spot, Wall, convex_hull, point, polar, spot }
 import ./camera { Angle, Camera }
 import ./colors { marker, shadow }
 import ./fruit { clip_to_fruit, paint_requested_fruit }
@@ -46,6 +46,7 @@ pub fn paint_aiming(pen: Pen, scene: Scene) {
 
   paint_jelly(pen, camera, scene.mesh, far_side.flipped(), scene.ring)
   if scene.mesh.is_fruit_requested { paint_fruit_and_blade(pen, camera, scene, far_side) }
+  if scene.ring is not none { paint_tunnel(pen, camera, scene.mesh) }
 
   // The ring glints through whatever is in front of it, so that it's never lost from sight.
   pen.global_alpha = 0.5
@@ -62,6 +63,17 @@ fn paint_fruit_and_blade(pen: Pen, camera: Camera, scene: Scene, far_side: Wall)
   paint_blade(pen, camera, scene.cut.wall(), scene.mesh.floor)
   pen.restore()
   paint_requested_fruit(pen, camera, scene.mesh, far_side.flipped(), scene.ring)
+}
+
+// A tunnel barely shows through the jelly, so with no preview to go by it's shaded and outlined.
+fn paint_tunnel(pen: Pen, camera: Camera, mesh: Mesh) {
+  begin_polygon(pen, convex_hull(mesh.tunnel_mouths.map(edge => camera.project(edge.from))))
+  fill_with(pen, shadow.css(opacity: 0.2))
+  for edge in mesh.tunnel_mouths {
+    trace_line(pen, camera.project(edge.from), camera.project(edge.to))
+  }
+
+  stroke_with(pen, shadow.css(opacity: 0.8), 0.8)
 }
 
 pub fn paint_plate(pen: Pen, camera: Camera, height: F64) {
