@@ -95,7 +95,7 @@ pub fn Order.slice(self, cut: Cut) -> Slice {
 
 // The search for a fair order asks this often, so it traces only what it must.
 pub fn Order.is_passed_by(self, cut: Cut) -> Bool {
-  claim result == (@slice(cut).verdict.hearts() > 0)
+  claim if @slice(cut) returns slice { result == (slice.verdict.hearts() > 0) }
 
   if not @recipe.is_safe(cut) { return false }
   shape = @recipe.shape(cut)
