@@ -71,6 +71,7 @@ test "leaving a course with no hearts asks first, and the others can still be pl
   before = tab.screen()
   press(tab, "Move on")
   expect tab.is_visible("Leave this course with no hearts?")
+  tab.press("c")
   press(tab, "Stay")
   expect tab.screen() == before and tab.stored(:local, "banquets") is none
   press(tab, "Move on")
