@@ -43,6 +43,20 @@ spec fn follows(now: Banquet, was: Banquet) -> Bool {
     and (every at in 0..course_count { now.hearts[at] >= was.hearts[at] })
 }
 
+// Whether this could take the other's place, and undo nothing that has happened there.
+pub fn Banquet.continues(self, earlier: Banquet) -> Bool {
+  if self == earlier { return true }
+  at = earlier.course
+  not earlier.is_over()
+    and @puddings <= earlier.puddings
+    and (@hearts == earlier.hearts or @puddings < earlier.puddings)
+    and @course >= at
+    and (@is_angle_set or not earlier.is_angle_set or @course > at)
+    and @hearts[..at] == earlier.hearts[..at]
+    and @hearts[at] <= max(earlier.hearts[at], earlier.limit(3))
+    and every position in 0..course_count { @hearts[position] >= earlier.hearts[position] }
+}
+
 // Banquet 1 is first, and the last is the present one. That may be over too, until the next starts.
 pub type Banquets { pub readonly all: List<Banquet> }
   claim @all.size >= 1 and every at in 0..@all.size - 1 { @all[at].is_over() }
@@ -155,4 +169,26 @@ pub fn Banquets.start(edit self, number: Int) {
   }
 
   if number == @number() + 1 and @present().is_over() { @all.push(Banquet {}) }
+}
+
+// Takes in another device's banquets. Each is taken whole or not at all, since the best of two
+// sittings would be a score that neither earned.
+pub fn Banquets.take_in(edit self, theirs: Banquets) {
+  spec was = (old self).present()
+  spec last = (old self).number() - 1
+  spec is_taken = last < theirs.number() and theirs.all[last].continues(was)
+  claim @all[last] == if is_taken { theirs.all[last] } else { was }
+  claim @number() == if @all[last].is_over() { max(last + 1, theirs.number()) } else { last + 1 }
+  claim every at in last + 1..@number() { @all[at] == theirs.all[at] }
+
+  // A course that's been left isn't won after all, and a limited one gains no more than one heart.
+  claim every at in 0..was.course { @all[last].hearts[at] == was.hearts[at] }
+  claim if was.is_angle_set {
+    @all[last].hearts[was.course] <= max(was.hearts[was.course], 1)
+  }
+
+  present = @all.size - 1
+  other = theirs.all.get(present) else return
+  if other.continues(@all[present]) { @all[present] = other }
+  if @all[present].is_over() { @all.extend(theirs.all[present + 1..]) }
 }

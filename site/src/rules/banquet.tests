@@ -91,3 +91,75 @@ test "what's saved reads back the same, and a save that breaks the rules isn't r
     expect json.try_decode<Banquets>(text) is none
   }
 }
+
+fn taking_in(here: List<Banquet>, theirs: List<Banquet>) -> List<Banquet> {
+  var banquets = Banquets { all: here }
+  banquets.take_in(Banquets { all: theirs })
+  banquets.all
+}
+
+const on_kite = Banquet { course: 1, puddings: 9, hearts: [2, 1, 0, 0, 0, 0], is_angle_set: true }
+const finished = Banquet { course: 5, puddings: 4, hearts: [2, 1, 3, 3, 3, 3], has_left: true }
+
+test "another device's banquet is taken if it has gone on from this one" {
+  theirs = each(
+    Banquet { ..on_kite, puddings: 8 },
+    Banquet { ..on_kite, course: 2, is_angle_set: false },
+    Banquet { ..on_kite, puddings: 0 },
+    finished,
+  )
+
+  expect taking_in([on_kite], [theirs]) == [theirs]
+  expect taking_in([theirs], [on_kite]) == [theirs]
+}
+
+test "another device's banquet isn't taken if it would undo anything here" {
+  theirs = each(
+    Banquet { ..on_kite, puddings: 10 },
+    Banquet { ..on_kite, puddings: 8, course: 0 },
+    Banquet { ..on_kite, puddings: 8, is_angle_set: false },
+    Banquet { ..finished, hearts: [2, 0, 3, 3, 3, 3] },
+    Banquet { ..finished, hearts: [2, 3, 3, 3, 3, 3] },
+    Banquet { ..finished, hearts: [3, 1, 3, 3, 3, 3] },
+    Banquet { ..finished, puddings: 9 },
+  )
+
+  expect taking_in([on_kite], [theirs]) == [on_kite]
+}
+
+test "later banquets wait for one that's been played differently here, which keeps its own score" {
+  theirs: List<Banquet> = [Banquet { ..finished, hearts: [3, 3, 3, 3, 3, 3] }, finished, on_kite]
+  expect taking_in([on_kite], theirs) == [on_kite]
+  expect taking_in([finished], theirs) == [finished, finished, on_kite]
+  expect taking_in([finished, Banquet {}], theirs) == [finished, finished, on_kite]
+}
+
+type Move = miss | touch | win | set_angle | move_on | start
+type Turn = List<Move> where it.size <= 4
+type Turns = List<Turn> where it.size <= 5
+
+fn play(edit banquets: Banquets, move: Move) {
+  ticket = banquets.ticket()
+  match move {
+    :miss => _ = banquets.charge(served(ticket, Cut { slide: 100 }))
+    :touch => _ = banquets.charge(served(ticket, Cut { tilt: 55, swing: -45, slide: 24 }))
+    :win => _ = banquets.charge(served(ticket, ticket.order().recipe.chefs_cut))
+    :set_angle => _ = banquets.set_angle(ticket)
+    :move_on => banquets.move_on(ticket)
+    :start => banquets.start(banquets.number() + 1)
+  }
+}
+
+test "a player who takes turns on two devices loses nothing, and an old copy undoes nothing" (
+  turns: Turns,
+) {
+  set_time_limit(120s)
+  var here = Banquets(), there = Banquets()
+  for moves in turns {
+    for move in moves { play(edit here, move) }
+    played = copy here
+    here.take_in(there)
+    there.take_in(played)
+    expect here == played and there == played
+  }
+}

@@ -5,6 +5,9 @@ import ./round { Round }
 import ./ticket { Ticket }
 import ./verdict { Hearts }
 
+// The hearts of each order, in the menu's order.
+pub type MenuHearts = List<Hearts> where it.size == recipes.size
+
 // `best` has the most hearts that each order on the menu has earned, by its name. The chef's
 // surprises are taken in turn, so a count of those that were passed is enough.
 pub type Progress { best: Map<Text, Hearts> = Map(), pub readonly surprises: u32 = 0 }
@@ -32,6 +35,8 @@ fn Progress.record(edit self, name: Str, hearts: Hearts) {
   @best[name] = max(hearts, @hearts_for(name))
 }
 
+pub fn Progress.menu_hearts(self) -> MenuHearts { recipes.map(recipe => @hearts_for(recipe.name)) }
+
 pub fn Progress.total(self) -> Int { recipes.sum(recipe => @hearts_for(recipe.name)) }
 
 pub fn Progress.next_surprise(self) -> Ticket { :surprise(Int(@surprises) + 1) }
@@ -41,7 +46,8 @@ pub fn Progress.next_ticket(self) -> Ticket {
   :menu(recipes.find_where(recipe => @hearts_for(recipe.name) == 0) else return @next_surprise())
 }
 
-// Adds what a round has earned. The fields are private, so there's no other way to gain hearts.
+// Adds what a round has earned. The fields are private, so hearts come only from this and
+// `take_in`.
 pub fn Progress.credit(edit self, round: Round) {
   // The round's own order keeps its best try, and no other order gains or loses anything.
   claim every position, recipe in recipes {
@@ -64,4 +70,26 @@ pub fn Progress.credit(edit self, round: Round) {
     :surprise(number) => @surprises = max(@surprises, u32.of(number) else @surprises)
     :course(_, _) => {}
   }
+}
+
+// Takes in what was earned on another device, wherever that's better.
+pub fn Progress.take_in(edit self, hearts: MenuHearts, surprises: u32) {
+  claim every position, recipe in recipes {
+    @hearts_for(recipe.name) == max((old self).hearts_for(recipe.name), hearts[position])
+  }
+
+  claim @surprises == max(old @surprises, surprises)
+
+  for position, recipe in recipes {
+    invariant @surprises == old @surprises
+    invariant every name, had in old @best { @hearts_for(name) >= had }
+    invariant every at, other in recipes {
+      earned = if at < position { hearts[at] } else { 0 }
+      @hearts_for(other.name) == max((old self).hearts_for(other.name), earned)
+    }
+
+    if hearts[position] > 0 { @record(recipe.name, hearts[position]) }
+  }
+
+  @surprises = max(@surprises, surprises)
 }
