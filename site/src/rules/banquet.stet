@@ -84,6 +84,12 @@ pub fn Banquets.new() -> Banquets {
   Banquets { all: [Banquet {}] }
 }
 
+// Gives none unless there's a banquet, and all but the last are over.
+pub fn Banquets.of(take all: List<Banquet>) -> Banquets? {
+  if all.is_empty() or not all[..all.size - 1].all(banquet => banquet.is_over()) { return none }
+  Banquets { all }
+}
+
 pub fn Banquets.number(self) -> Int { @all.size }
 
 pub fn Banquets.present(self) -> Banquet { @all[@all.size - 1] }
