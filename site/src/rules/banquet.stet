@@ -186,6 +186,7 @@ pub fn Banquets.take_in(edit self, theirs: Banquets) {
   claim @all[last] == if is_taken { theirs.all[last] } else { was }
   claim @number() == if @all[last].is_over() { max(last + 1, theirs.number()) } else { last + 1 }
   claim every at in last + 1..@number() { @all[at] == theirs.all[at] }
+  claim if old self == Banquets() and theirs.all[0].continues(Banquet {}) { self == theirs }
 
   // A course that's been left isn't won after all, and a limited one gains no more than one heart.
   claim every at in 0..was.course { @all[last].hearts[at] == was.hearts[at] }

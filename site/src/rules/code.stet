@@ -3,8 +3,8 @@
 // checksum. Players keep their codes, so a new layout or a change to the menu needs a new prefix.
 import crc
 import unicode
-import ./banquet { Banquet, Banquets, Puddings, Tally, dozen }
-import ./course { Position, course_count }
+import ./banquet { Banquet, Banquets }
+import ./course { course_count }
 import ./menu { recipes }
 import ./progress { MenuHearts, Progress }
 import ./verdict { Hearts }
@@ -21,9 +21,42 @@ pub fn Carried.of(progress: Progress, banquets: Banquets) -> Carried {
 }
 
 pub fn Carried.code(self) -> Text {
-  var body = "{prefix}-{pack_hearts(@hearts)}-{@surprises}-{@banquets.number()}"
-  for banquet in @banquets.all { body.add("-{pack(banquet)}") }
-  "{body}-{crc.crc32(0, body)}"
+  claim result.parts('-').size == @banquets.number() + 5
+  claim parsed_int(result.parts('-')[1]) == pack_hearts(@hearts)
+  claim parsed_int(result.parts('-')[2]) == Int(@surprises)
+  claim every at, banquet in @banquets.all {
+    parsed_int(result.parts('-')[at + 4]) == pack(banquet)
+  }
+
+  var numbers = @numbers()
+  numbers.push(crc.crc32(0, spell(numbers)))
+  spell(numbers)
+}
+
+fn Carried.numbers(self) -> List<Int> {
+  [pack_hearts(@hearts), Int(@surprises), @banquets.number()] + @banquets.all.map(pack)
+}
+
+// After the prefix, the text's parts read as these numbers.
+spec fn spells(text: [u8], numbers: [Int]) -> Bool {
+  parts = text.parts('-')
+  parts.size == numbers.size + 1
+    and every at, number in numbers { parsed_int(parts[at + 1]) == number }
+}
+
+fn spell(numbers: [Int]) -> Text {
+  proved require every number in numbers { number >= 0 }
+  claim spells(result, numbers)
+
+  var text: Text = prefix
+  for at, number in numbers {
+    invariant spells(text, numbers[..at])
+
+    proof parts_join(text, '-', signed_decimal(number))
+    text.add("-{number}")
+  }
+
+  text
 }
 
 pub fn read_code(pasted: Str) -> Carried {
@@ -44,30 +77,37 @@ fn without_spaces(text: Str) -> Text {
 
 // Writing the code again checks its prefix, its count and its checksum all at once.
 fn decode(code: Str) -> Carried? {
-  claim if result is some(carried) { carried.code() == code }
-
-  parts = code.split('-').list()
-  if parts.size < 5 { return none }
-  var all = List<Banquet>()
-  for part in parts[4..parts.size - 1] { all.push(try unpack(try number_in(part))) }
+  numbers = code.split('-').list().map(part => part.to_int())
+  if numbers.size < 5 { return none }
   carried = Carried {
-    hearts: unpack_hearts(try number_in(parts[1]), recipes.size),
-    surprises: try number_in(parts[2]),
-    banquets: try Banquets.of(all),
+    hearts: unpack_hearts(try u32.of(try numbers[1]), recipes.size),
+    surprises: try u32.of(try numbers[2]),
+    banquets: try Banquets.of(try unpack_all(numbers[4..numbers.size - 1])),
   }
 
   if carried.code() == code { carried } else { none }
 }
 
-fn number_in(part: Str) -> u32? { u32.of(try part.to_int()) }
+fn unpack_all(numbers: [Int?]) -> List<Banquet>? {
+  claim (result is not none) == every number in numbers { unpack(number) is not none }
+  claim if result is some(all) {
+    all.size == numbers.size and every at, number in numbers { unpack(number) == all[at] }
+  }
 
+  var all = List<Banquet>()
+  for number in numbers { all.push(try unpack(number)) }
+  all
+}
+
+// Each field is multiplied by how many values those after it can take.
 fn pack(banquet: Banquet) -> Int {
   flags = (if banquet.is_angle_set { 2 } else { 0 }) + (if banquet.has_left { 1 } else { 0 })
   ((pack_hearts(banquet.hearts) * 13 + banquet.puddings) * 6 + banquet.course) * 4 + flags
 }
 
 // Gives none for a banquet that has hearts, but has used no pudding.
-fn unpack(number: u32) -> Banquet? {
+fn unpack(found: Int?) -> Banquet? {
+  number = try u32.of(try found)
   banquet = Banquet {
     hearts: unpack_hearts(number / 4 / 6 / 13, course_count),
     puddings: number / 4 / 6 % 13,
@@ -87,5 +127,50 @@ fn pack_hearts(hearts: [Hearts]) -> Int {
 }
 
 fn unpack_hearts(number: u32, count: Size) -> List<Hearts> {
+  require count <= 16
+  claim never panics
+  claim result.size == count and every at, earned in result { earned == (number >> (2 * at)) % 4 }
+
   List.filled_by(count, i => (number >> (2 * i)) % 4)
+}
+
+proof fn digits_read_back(hearts: [Hearts], at: Size) {
+  require at < hearts.size <= 12
+  claim (pack_hearts(hearts) >> (2 * at)) % 4 == hearts[at]
+
+  prove pack_hearts(hearts) == hearts[0] + 4 * pack_hearts(hearts[1..])
+
+  if at > 0 { digits_read_back(hearts[1..], at - 1) }
+}
+
+proof fn hearts_read_back(hearts: [Hearts]) {
+  require hearts.size == 6 or hearts.size == 12
+  claim 0 <= pack_hearts(hearts) < 1 << (2 * hearts.size)
+  claim unpack_hearts(u32(pack_hearts(hearts)), hearts.size) == hearts
+
+  prove every at, earned in hearts { (pack_hearts(hearts) >> (2 * at)) % 4 == earned } by {
+    digits_read_back(hearts, at)
+  }
+}
+
+proof fn banquet_reads_back(banquet: Banquet) {
+  require banquet.continues(Banquet {})
+  claim 0 <= pack(banquet) < 1 << 24 and unpack(pack(banquet)) == banquet
+
+  hearts_read_back(banquet.hearts)
+}
+
+// A code gives back just what it was made from, unless that has hearts that cost no pudding.
+pub proof fn code_reads_back(carried: Carried) {
+  require every banquet in carried.banquets.all { banquet.continues(Banquet {}) }
+  claim if carried.code() returns code {
+    if decode(code) returns found { found == carried }
+  }
+
+  hearts_read_back(carried.hearts)
+  prove every banquet in carried.banquets.all {
+    0 <= pack(banquet) < 1 << 24 and unpack(pack(banquet)) == banquet
+  } by {
+    banquet_reads_back(banquet)
+  }
 }

@@ -1,3 +1,6 @@
+import ./banquet { Puddings }
+import ./course { Position }
+
 const perfect = Banquet { course: 5, puddings: 6, hearts: [3, 3, 3, 3, 3, 3], has_left: true }
 const begun = Banquet { course: 1, puddings: 9, hearts: [3, 0, 0, 0, 0, 0], is_angle_set: true }
 
