@@ -366,6 +366,34 @@ dialog h2[tabindex] { outline: none; }
 .scores :is(th, td):last-child { padding-inline-end: 12px; }
 .scores .badge { margin: 0 8px; background: var(--gold); color: #4a1730; }
 
+.code {
+  display: grid;
+  grid-template-columns: auto minmax(0, 1fr);
+  align-items: center;
+  gap: 6px 12px;
+  margin-block: 14px 0;
+}
+
+.code > * { margin: 0; }
+.code > :not(button, [role=status]) { grid-column: 1 / -1; }
+.code h3 label { font: inherit; color: inherit; }
+.code p { font-size: 0.85rem; line-height: 1.3; }
+.code button { min-width: 92px; height: 44px; align-self: start; }
+
+/* A phone zooms in on a field whose text is under 16 pixels. */
+.code textarea {
+  height: 64px;
+  min-height: 0;
+  border-color: rgb(255 235 245 / 0.2);
+  background: var(--panel);
+  color: inherit;
+  font: 16px/1.3 var(--font-mono, monospace);
+  resize: none;
+  word-break: break-all;
+}
+
+.trophy > .primary { margin-top: 14px; }
+
 @media (max-width: 1240px) {
   .order { width: 35px; }
   .puddings { display: none; }

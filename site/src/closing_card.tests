@@ -1,24 +1,11 @@
-import test_tabs { BrowserTab, css, open_blank_tab, wait }
+import test_tabs { css, open_blank_tab, wait }
 import ./helpers {
   aim, captions, card_color, closing, courses, expect_fit_on_phone, open_banquet, open_game,
-  play_perfectly, press, reload, standing, verdict,
+  open_with, play_perfectly, press, reload, scores, standing, verdict,
 }
 import ./rules/course { course }
 
 with test_tabs
-
-fn open_with(key: Str, save: Str) -> BrowserTab {
-  tab = open_blank_tab()
-  tab.store(:local, key, save)
-  tab.visit("/")
-  tab.set_frame_rate(4)
-  wait(2s)
-  tab
-}
-
-fn scores(tab: BrowserTab) -> List<Text> {
-  tab.texts(css(".scores tbody td")).chunks(2).map(cells => cells.join(": "))
-}
 
 test "six perfect cuts score 24, which is kept, and an older save is left just as it was" {
   set_time_limit(180s)

@@ -5,6 +5,7 @@ import ./draw/camera { Angle }
 import ./draw/motion { eased }
 import ./ledger
 import ./rules/banquet { Banquets }
+import ./rules/code { Carried }
 import ./rules/cut { Cut }
 import ./rules/menu { recipes }
 import ./rules/progress { Progress }
@@ -66,6 +67,9 @@ pub live banquets = if @is_course and @phase == :parting {
 } else {
   ledger.banquets
 }
+
+// A code doesn't wait for the halves to part, since it would then leave out the cut.
+pub live carried = Carried.of(@saved.value, ledger.banquets)
 
 pub live is_banquet_over = @is_course and @banquets.present().is_over()
 

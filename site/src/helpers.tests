@@ -1,5 +1,5 @@
 // What the page tests share.
-import test_tabs { BrowserTab, TestColor, css, open_tab, wait }
+import test_tabs { BrowserTab, TestColor, css, open_blank_tab, open_tab, wait }
 import ./rules/cut { Cut, Slide, Swing, Tilt }
 
 pub fn open_game() -> BrowserTab {
@@ -130,4 +130,17 @@ pub fn courses(tab: BrowserTab) -> List<Text> {
   List.filled_by(names.size, i => {
     "{names[i]} {tab.count(css(".courses li:nth-child({i + 1}) .earned"))}"
   })
+}
+
+pub fn open_with(key: Str, save: Str) -> BrowserTab {
+  tab = open_blank_tab()
+  tab.store(:local, key, save)
+  tab.visit("/")
+  tab.set_frame_rate(4)
+  wait(2s)
+  tab
+}
+
+pub fn scores(tab: BrowserTab) -> List<Text> {
+  tab.texts(css(".scores tbody td")).chunks(2).map(cells => cells.join(": "))
 }

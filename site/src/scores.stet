@@ -1,9 +1,10 @@
-// The scores of the finished banquets.
+// The scores of the finished banquets, and the code that carries them to another device.
 import fields
 import icons { Icon }
 import extra/data_table
 import widgets/dialog { Dialog }
 import ./game
+import ./transfer { YourCode }
 
 data Score { banquet: Int, score: Int }
 Score is fields.Fields
@@ -15,9 +16,10 @@ pub view Scores() {
     <Icon name={icons.trophy}/>
   </button>
   if @is_open {
-    <Dialog aria-label="The scores" on.close={@is_open = false}>
+    <Dialog class="trophy" aria-label="The scores" on.close={@is_open = false}>
       <h2 tabindex="-1" autofocus>"Banquet scores"</h2>
       <ScoreTable/>
+      <YourCode/>
       <button class="primary" on.click={@is_open = false}>"Back to the pudding"</button>
     </Dialog>
   }
