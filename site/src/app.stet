@@ -13,9 +13,17 @@ import ./scores { Scores }
 import ./suitor { Suitor }
 import ./sound { Sound }
 import ./stage { Stage }
+import ./transfer
 
-// Nothing else can write to the browser's storage, so saved hearts only come from a round.
-claim never uses Storage.set except [game.save_hearts, ledger.change, sound.toggle_sound]
+// Nothing else can write to the browser's storage, so saved hearts only come from a round or a
+// code.
+claim never uses Storage.set except [
+  game.save_hearts,
+  game.take_in_hearts,
+  ledger.change,
+  sound.toggle_sound,
+  transfer.has_room_for,
+]
 
 view Page() {
   <div class="table dark" on.keydown={press_key(event)}>

@@ -213,6 +213,21 @@ fn save_hearts() {
   @saved.change(it => it.credit(played))
 }
 
+// Gives the progress as it was just before, or none if the code's couldn't be saved.
+pub fn load(theirs: Carried) -> Carried? {
+  old_banquets = try ledger.take_in(theirs.banquets)
+  old_progress = take_in_hearts(theirs)
+  if @saved.has_failed { none } else { Carried.of(old_progress, old_banquets) }
+}
+
+fn take_in_hearts(theirs: Carried) -> Progress {
+  @saved.change(it => {
+    was = copy it
+    it.take_in(theirs.hearts, theirs.surprises)
+    was
+  })
+}
+
 pub fn try_again() {
   if @phase != :revealed { return }
   @round.try_again()

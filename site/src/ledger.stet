@@ -36,6 +36,13 @@ pub fn move_on(from: Ticket) {
   })
 }
 
+pub fn take_in(theirs: Banquets) -> Banquets? {
+  change(it => {
+    it.take_in(theirs)
+    true
+  })
+}
+
 pub fn start(number: Int) {
   _ = change(it => {
     it.start(number)

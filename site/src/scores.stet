@@ -4,7 +4,7 @@ import icons { Icon }
 import extra/data_table
 import widgets/dialog { Dialog }
 import ./game
-import ./transfer { YourCode }
+import ./transfer { CodeBox, YourCode }
 
 data Score { banquet: Int, score: Int }
 Score is fields.Fields
@@ -20,6 +20,7 @@ pub view Scores() {
       <h2 tabindex="-1" autofocus>"Banquet scores"</h2>
       <ScoreTable/>
       <YourCode/>
+      <CodeBox/>
       <button class="primary" on.click={@is_open = false}>"Back to the pudding"</button>
     </Dialog>
   }

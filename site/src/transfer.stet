@@ -1,6 +1,10 @@
 // The code that takes this browser's progress to another device.
 import icons { Icon }
+import json
 import ./game
+import ./ledger
+import ./rules/code { Carried, read_code }
+import ./rules/news { news_of, reason_for }
 
 pub view YourCode() {
   live code = game.carried.code()
@@ -26,4 +30,48 @@ pub view YourCode() {
       }
     </p>
   </section>
+}
+
+pub view CodeBox() {
+  var pasted = ""
+  var notice = ""
+
+  <form class="code" on.submit={@notice = load(@pasted)}>
+    <h3><label for="code-box">"Load a code"</label></h3>
+    <textarea
+      id="code-box"
+      placeholder="Paste it here"
+      autocapitalize="none"
+      autocomplete="off"
+      spellcheck="false"
+      value={edit @pasted}
+      on.input={@notice = ""}
+    ></textarea>
+    <button><Icon name={icons.download}/>"Load"</button>
+    <p id="loaded" role="status">{@notice}</p>
+  </form>
+}
+
+// Gives the sentence that says what happened.
+fn load(pasted: Str) -> Text {
+  theirs = read_code(pasted) catch refusal { return reason_for(refusal) }
+  if ledger.is_stuck {
+    return "Nothing was loaded, since this tab can't save. Reload, and try again."
+  }
+
+  if not has_room_for(theirs) {
+    return "Nothing was loaded, since this browser has no room to save it."
+  }
+
+  before = game.load(theirs) else return "That code couldn't all be saved. Reload, and try again."
+  news_of(before, theirs)
+}
+
+// A code is saved in two slots, and each keeps a change that it couldn't save. So the room is tried
+// first, with at least as much text as they could gain.
+fn has_room_for(theirs: Carried) -> Bool {
+  filler = json.encode(theirs.banquets) + " ".repeat(1000)
+  has_room = Storage.set(:local, "room", filler)
+  _ = Storage.set(:local, "room", none)
+  has_room
 }

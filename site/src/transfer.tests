@@ -1,5 +1,8 @@
-import test_tabs { BrowserTab, css, wait }
-import ./helpers { cut_at, open_banquet, open_game, open_with, perfect_cuts, press }
+import test_tabs { BrowserTab, css, open_tab, wait }
+import ./helpers {
+  closing, courses, cut_at, open_banquet, open_game, open_order, open_with, perfect_cuts,
+  play_perfectly, press, reload, scores, standing,
+}
 import ./rules/code { read_code }
 
 with test_tabs
@@ -36,4 +39,141 @@ test "a code that's looked at while the halves part has paid for the cut" {
   for button in ["Cut", "Banquet scores"] { tab.click(button) }
   expect tab.has_text(css(".banquet-bar"), "12 puddings left")
   expect read_code(tab.value("Your code")).banquets.present().puddings == 11
+}
+
+// A browser that shares nothing with the one that `open_game` uses.
+fn open_phone() -> BrowserTab {
+  tab = open_tab("/", browser: "phone")
+  tab.set_frame_rate(4)
+  wait(2s)
+  tab
+}
+
+fn code_in(tab: BrowserTab) -> Text {
+  press(tab, "Banquet scores")
+  shown = tab.value("Your code")
+  press(tab, "Back to the pudding")
+  shown
+}
+
+// With the trophy's dialog open, this loads a code and gives what the page says.
+fn submit(tab: BrowserTab, pasted: Str) -> Text {
+  tab.type("Load a code", "")
+  if not pasted.is_empty() { tab.paste("Load a code", pasted) }
+  tab.click("Load")
+  tab.texts(css("#loaded")).join("")
+}
+
+fn load_into(tab: BrowserTab, pasted: Str) -> Text {
+  press(tab, "Banquet scores")
+  notice = submit(tab, pasted)
+  press(tab, "Back to the pudding")
+  notice
+}
+
+test "a code carries the menu's hearts and the surprises, but not the sound" {
+  set_time_limit(180s)
+  laptop = open_game()
+  cut_at(laptop, (43, 90, 4))
+  open_order(laptop, "Heart")
+  cut_at(laptop, (60, 47, -4))
+  press(laptop, "Chef's surprise, 0 served")
+  cut_at(laptop, (41, -56, -20))
+  for button in ["Sound", "Banquet scores", "Copy"] { press(laptop, button) }
+  copied = laptop.copied() else ""
+  expect copied == laptop.value("Your code")
+  phone = open_phone()
+  expect load_into(phone, copied) == "Loaded 5 new hearts on the menu and 1 new surprise."
+  for _ in 0..2 {
+    expect phone.is_visible("Oval, 3 hearts") and phone.is_visible("Heart, 2 hearts")
+    expect phone.count(css("nav .earned")) == 5
+      and phone.attribute("Sound", "aria-pressed") == "true"
+    press(phone, "Chef's surprise, 1 served")
+    expect phone.texts(css(".speech h2")) == ["Three corners"]
+    reload(phone)
+  }
+}
+
+// The next test shows that this is the code for Banquet 2's Sweetheart.
+const on_sweetheart = "pudding1-0-0-2-1277805-1156-2125773034"
+
+test "a banquet goes to another device and back, and every tab follows" {
+  set_time_limit(240s)
+  laptop = open_game()
+  open_banquet(laptop)
+  play_perfectly(laptop, 0, 6)
+  press(laptop, "Start Banquet 2")
+  cut_at(laptop, (80, 49, 9))
+  press(laptop, "Move on")
+  cut_at(laptop, (8, 90, 24))
+  expect code_in(laptop) == on_sweetheart
+
+  phone = open_phone()
+  press(phone, "Banquet scores")
+  expect submit(phone, on_sweetheart) == "Loaded 1 finished banquet and Banquet 2 at course 2."
+  expect scores(phone) == ["Banquet 1: Best 24"] and phone.value("Your code") == on_sweetheart
+  press(phone, "Back to the pudding")
+  open_banquet(phone)
+  expect phone.texts(css("h1")) == ["Banquet 2 · Course 2 of 6"]
+  expect standing(phone) == "Sweetheart: 9 puddings left · 3 hearts"
+  expect phone.count(css("nav .earned")) == 0
+
+  cut_at(phone, (54, -174, 13))
+  press(phone, "Move on")
+  second = open_game()
+  open_banquet(second)
+  expect load_into(laptop, code_in(phone)) == "Loaded Banquet 2 at course 3."
+  for tab in [laptop, second] {
+    expect tab.texts(css("h1")) == ["Banquet 2 · Course 3 of 6"]
+    expect standing(tab) == "Three corners: 8 puddings left · 6 hearts"
+  }
+
+  expect load_into(laptop, code_in(phone)) == "There was nothing new in that code."
+}
+
+test "a banquet that has just ended leads to its closing card on the other device" {
+  set_time_limit(180s)
+  laptop = open_game()
+  for button in ["Banquet", "Move on", "Leave it"] { press(laptop, button) }
+  play_perfectly(laptop, 1, 6)
+  press(laptop, "Close")
+  phone = open_phone()
+  expect load_into(phone, code_in(laptop)) == "Loaded 1 finished banquet."
+  open_banquet(phone)
+  expect closing(phone).starts_with("Banquet 1 scored 15:") and courses(phone)[0] == "Crescent 0"
+  expect phone.is_visible("Start Banquet 2")
+}
+
+// The rules' tests try every change of one character.
+test "a code that's refused stays in the box and changes nothing, and a wrapped one loads" {
+  set_time_limit(120s)
+  tab = open_game()
+  press(tab, "Banquet scores")
+  fresh = tab.value("Your code")
+  expect submit(tab, "") == "There's no code in the box, so paste one first."
+  for pasted in [
+    "pudding", "c".repeat(100_000), on_sweetheart[..on_sweetheart.size - 1],
+    on_sweetheart.replace("-2-", "-3-"), on_sweetheart.replace("p", "b"), "<b>🍮</b>",
+  ] {
+    expect submit(tab, pasted)
+      == "That code can't be loaded, since it's cut short or has a wrong character."
+    expect tab.value("Load a code") == pasted and tab.value("Your code") == fresh
+    expect saves(tab) == [none, none, none]
+  }
+
+  wrapped = on_sweetheart.bytes.chunks(10).map(line => line.utf8_lossy()).join("\n")
+  expect submit(tab, " {wrapped} ").starts_with("Loaded")
+    and tab.value("Your code") == on_sweetheart
+}
+
+test "a code that there's no room for changes nothing, and can be loaded once there is" {
+  tab = open_game()
+  press(tab, "Banquet scores")
+  fresh = tab.value("Your code")
+  tab.set_storage_full(true)
+  expect submit(tab, on_sweetheart)
+    == "Nothing was loaded, since this browser has no room to save it."
+  expect tab.value("Your code") == fresh and saves(tab) == [none, none, none]
+  tab.set_storage_full(false)
+  expect submit(tab, on_sweetheart).starts_with("Loaded") and tab.stored(:local, "room") is none
 }
