@@ -3,7 +3,9 @@ import ./helpers {
   closing, courses, cut_at, open_banquet, open_game, open_order, open_with, perfect_cuts,
   play_perfectly, press, reload, scores, standing,
 }
+import ./rules/banquet { Banquets }
 import ./rules/code { read_code }
+import ./rules/menu { recipes }
 
 with test_tabs
 
@@ -176,4 +178,110 @@ test "a code that there's no room for changes nothing, and can be loaded once th
   expect tab.value("Your code") == fresh and saves(tab) == [none, none, none]
   tab.set_storage_full(false)
   expect submit(tab, on_sweetheart).starts_with("Loaded") and tab.stored(:local, "room") is none
+}
+
+test "an old code gives back no pudding, lifts no limit and takes no heart away" {
+  set_time_limit(180s)
+  tab = open_game()
+  open_banquet(tab)
+  var codes: List<Text> = [code_in(tab)]
+  cut_at(tab, (8, 90, 24))
+  press(tab, "Try again")
+  codes.push(code_in(tab))
+  for button in ["Hint", "Set the angle", "Take the help"] { press(tab, button) }
+  open_order(tab, "Oval")
+  cut_at(tab, (43, 90, 4))
+  before = saves(tab)
+  for earlier in codes {
+    expect load_into(tab, earlier) == "There was nothing new in that code."
+  }
+
+  expect saves(tab) == before
+
+  // The limit travels too.
+  phone = open_phone()
+  _ = load_into(phone, code_in(tab))
+  open_banquet(phone)
+  cut_at(phone, perfect_cuts[0])
+  expect standing(phone) == "Crescent: 10 puddings left · 1 heart"
+}
+
+test "a banquet that's been played differently is kept, and later ones come once it's finished" {
+  set_time_limit(120s)
+  tab = open_with("banquets", `{"all":[{"course":5,"puddings":2,"hearts":[1,1,1,1,1,1]}]}`)
+  expect load_into(tab, on_sweetheart).starts_with("Nothing was loaded. Banquet 1 was played")
+  open_banquet(tab)
+  expect standing(tab) == "Heart: 2 puddings left · 6 hearts"
+  for button in ["Finish", "Close", "Banquet scores"] { press(tab, button) }
+  expect submit(tab, on_sweetheart).starts_with("Loaded Banquet 2 at course 2.")
+  expect scores(tab) == ["Banquet 1: Best 8"]
+}
+
+test "a tab that's behind doesn't undo what another has just saved" {
+  tab = open_game()
+  press(tab, "Banquet scores")
+  tab.store(:local, "pudding", `{"best":{"Oval":2},"surprises":7}`, is_heard: false)
+  tab.store(:local, "banquets", `{"all":[{"puddings":0}]}`, is_heard: false)
+  expect submit(tab, on_sweetheart).starts_with("Loaded Banquet 2 at course 2.")
+  expect scores(tab) == ["Banquet 1: Best 0"]
+  reload(tab)
+  expect tab.is_visible("Oval, 2 hearts") and tab.is_visible("Chef's surprise, 7 served")
+}
+
+test "a code that's loaded while another tab's halves part leaves that cut paid for" {
+  set_time_limit(120s)
+  (loading, cutting) = (open_game(), open_game())
+  fresh = code_in(loading)
+  press(loading, "Banquet scores")
+  open_banquet(cutting)
+  cutting.click("Cut")
+  expect submit(loading, fresh) == "There was nothing new in that code."
+  wait(4s)
+  expect standing(cutting) == "Crescent: 11 puddings left · 0 hearts"
+}
+
+test "a tab whose banquet has stopped loads nothing" {
+  tab = open_game()
+  open_banquet(tab)
+  tab.set_storage_full(true)
+  press(tab, "Cut")
+  tab.set_storage_full(false)
+  expect load_into(tab, on_sweetheart).starts_with("Nothing was loaded, since this tab can't save.")
+  expect saves(tab) == [none, none, none]
+}
+
+fn open_veteran() -> BrowserTab {
+  played = List.filled_by(50, i => {
+    hearts = List.filled_by(6, at => "{(i + at * (i / 4)) % 4}").join(",")
+    `{"course":5,"has_left":true,"puddings":` + "{i % 7}," + `"hearts":[` + hearts + "]}"
+  })
+
+  tab = open_with("banquets", `{"all":[` + played.join(",") + "]}")
+  best = recipes.map(recipe => `"` + recipe.name + `":3`).join(",")
+  tab.store(:local, "pudding", `{"surprises":300,"best":{` + best + "}}")
+  tab
+}
+
+test "fifty banquets fit in a code, and its dialog fits on a phone" {
+  set_time_limit(120s)
+  (laptop, phone) = (open_veteran(), open_phone())
+  phone.resize(390, 800)
+  long = code_in(laptop)
+  expect long.size < 1000
+  press(phone, "Banquet scores")
+  expect submit(phone, long)
+    == "Loaded 36 new hearts on the menu, 300 new surprises and 50 finished banquets."
+  press(phone, "Copy")
+  kept = [phone, laptop].map(tab => json.decode<Banquets>(tab.stored(:local, "banquets") else ""))
+  expect phone.copied() == long and kept[0] == kept[1]
+  expect not phone.overflows_horizontally(css("html, dialog, textarea"))
+  for button in ["Copy", "Load", "Back to the pudding"] {
+    box = phone.bounding_box(button)
+    expect box.x >= 0.0 and box.x + box.width <= 390.0 and box.y + box.height <= 800.0
+  }
+
+  press(laptop, "Banquet scores")
+  expect scores(phone) == scores(laptop) and scores(phone)[0] == "Banquet 50: 6"
+  expect phone.count(css("nav .earned")) == 36
+    and phone.count(css("[aria-label*='300 served']")) == 1
 }
