@@ -3,8 +3,8 @@ import ./helpers {
   closing, courses, cut_at, open_banquet, open_game, open_order, open_with, perfect_cuts,
   play_perfectly, press, reload, scores, standing,
 }
-import ./rules/banquet { Banquets }
-import ./rules/code { read_code }
+import ./rules/banquet { Banquet, Banquets }
+import ./rules/code { Carried, read_code }
 import ./rules/menu { recipes }
 
 with test_tabs
@@ -284,4 +284,30 @@ test "fifty banquets fit in a code, and its dialog fits on a phone" {
   expect scores(phone) == scores(laptop) and scores(phone)[0] == "Banquet 50: 6"
   expect phone.count(css("nav .earned")) == 36
     and phone.count(css("[aria-label*='300 served']")) == 1
+}
+
+fn made_up(banquets: Size, surprises: u32) -> Text {
+  all = Banquets.of(List.filled(banquets, Banquet { puddings: 0 })) else panic("they're all over")
+  Carried { hearts: List.filled(12, 3), surprises, banquets: all }.code()
+}
+
+test "a huge code that's been made up is loaded or refused, and the game goes on" {
+  set_time_limit(120s)
+  tab = open_game()
+  expect load_into(tab, made_up(200_000, 1)).ends_with("this browser has no room to save it.")
+  expect saves(tab) == [none, none, none]
+  expect load_into(tab, made_up(40_000, u32.max_value())).ends_with("40,000 finished banquets.")
+  reload(tab)
+  expect tab.is_visible("Chef's surprise, 4294967295 served") and tab.is_enabled("Tilt")
+  for button in ["Banquet", "Start Banquet 40001"] { press(tab, button) }
+  cut_at(tab, (0, 0, 100))
+  expect standing(tab).ends_with("11 puddings left · 0 hearts")
+}
+
+test "keys that are typed in the box don't play the game" {
+  tab = open_game()
+  press(tab, "Banquet scores")
+  tab.type("Load a code", "c?")
+  tab.press("escape")
+  expect tab.count(css("dialog")) == 0 and tab.is_enabled("Tilt")
 }
