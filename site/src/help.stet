@@ -74,6 +74,15 @@ pub view Help() {
           "Each banquet is played once, and is saved as you go. The trophy lists your scores."
         </li>
       </ul>
+      <h3>"Another device"</h3>
+      <ul class="code-rules">
+        <li>
+          "The trophy has your code, which holds your hearts, surprises and banquets. Copy it, send it to yourself, and Load it on the other device."
+        </li>
+        <li>
+          "Loading never undoes anything. A banquet that you've played differently on that device stays as it is there, so load before you play on."
+        </li>
+      </ul>
       <shortcuts.Sheet commands={commands}/>
       <button class="primary" on.click={@is_open = false}>"Back to the pudding"</button>
     </Dialog>

@@ -46,3 +46,9 @@ test "the help gives the banquet's rules, and tells of the last try" {
     == "Six courses, all by eye, and 12 puddings. Every cut uses one, and touching the ring uses two."
   expect tab.has_text(css(".how-to"), "Last try shows the slice that you served")
 }
+
+test "the help tells how to take progress to another device" {
+  tab = open_game()
+  tab.click("How to play")
+  expect tab.texts(css(".code-rules li"))[0].starts_with("The trophy has your code")
+}
