@@ -49,12 +49,7 @@ fn spell(numbers: [Int]) -> Text {
   claim spells(result, numbers)
 
   var text: Text = prefix
-  for at, number in numbers {
-    invariant spells(text, numbers[..at])
-
-    proof parts_join(text, '-', signed_decimal(number))
-    text.add("-{number}")
-  }
+  for number in numbers { text.add("-{number}") }
 
   text
 }

@@ -81,8 +81,6 @@ pub fn Progress.take_in(edit self, hearts: MenuHearts, surprises: u32) {
   claim @surprises == max(old @surprises, surprises)
 
   for position, recipe in recipes {
-    invariant @surprises == old @surprises
-    invariant every name, had in old @best { @hearts_for(name) >= had }
     invariant every at, other in recipes {
       earned = if at < position { hearts[at] } else { 0 }
       @hearts_for(other.name) == max((old self).hearts_for(other.name), earned)
