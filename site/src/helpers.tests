@@ -144,3 +144,18 @@ pub fn open_with(key: Str, save: Str) -> BrowserTab {
 pub fn scores(tab: BrowserTab) -> List<Text> {
   tab.texts(css(".scores tbody td")).chunks(2).map(cells => cells.join(": "))
 }
+
+// With the trophy's dialog open, this loads a code and gives what the page says.
+pub fn submit(tab: BrowserTab, pasted: Str) -> Text {
+  tab.type("Load a code", "")
+  if not pasted.is_empty() { tab.paste("Load a code", pasted) }
+  tab.click("Load")
+  tab.texts(css("#loaded")).join("")
+}
+
+pub fn load_into(tab: BrowserTab, pasted: Str) -> Text {
+  press(tab, "Banquet scores")
+  notice = submit(tab, pasted)
+  press(tab, "Back to the pudding")
+  notice
+}

@@ -1,7 +1,8 @@
 import json { Json }
-import test_tabs { BrowserTab, open_blank_tab, wait }
-import ./helpers { aim, open_game, open_order, serve }
+import test_tabs { BrowserTab, css, open_blank_tab, role, wait }
+import ./helpers { aim, cut_at, load_into, open_game, open_order, press, reload, serve }
 import ./rules/cut { Cut }
+import ./rules/menu { recipes }
 import ./rules/surprise { surprise }
 
 with test_tabs
@@ -92,4 +93,65 @@ test "when storage is full, the verdict still comes, and earlier hearts are kept
   serve(tab)
   expect tab.is_visible("Next order") and tab.is_visible("Hexagon, 2 hearts")
   expect save_in(tab).best.keys() == ["Hexagon"]
+}
+
+fn menu_of(tab: BrowserTab) -> Save {
+  var best = Map<Text, Int>()
+  for recipe in recipes {
+    hearts = tab.count(css(".order[data-tip='{recipe.name}'] .earned"))
+    if hearts > 0 { best[recipe.name] = hearts }
+  }
+
+  Save { best, surprises: tab.texts(css(".order small"))[0].to_int() else panic("it's a count") }
+}
+
+fn has_notice(tab: BrowserTab) -> Bool { tab.count(role(:alert), showing: "couldn't be saved") > 0 }
+
+fn win(tab: BrowserTab, name: Str) {
+  open_order(tab, name)
+  cut_at(tab, match name {
+    "Oval" => (43, 90, 4)
+    "Triangle" => (55, 45, 40)
+    "Hexagon" => (55, 45, 0)
+    "Star" => (50, 110, 0)
+    else => panic("no cut is listed for it")
+  })
+}
+
+test "once there's room, a win saves the hearts that couldn't be, and keeps another tab's" {
+  set_time_limit(120s)
+  first = open_game()
+  first.set_storage_full(true)
+  win(first, "Oval")
+  first.click("Dismiss")
+  first.set_storage_full(false)
+  second = open_game()
+  win(second, "Triangle")
+  for name in ["Hexagon", "Star"] { win(first, name) }
+  expected = Save { best: Map.of(["Oval", "Triangle", "Hexagon", "Star"], name => ("{name}", 3)) }
+  for tab in [first, second] {
+    expect menu_of(tab) == expected and not has_notice(tab)
+    reload(tab)
+    expect menu_of(tab) == expected
+  }
+}
+
+test "each win that can't be saved says so, and a Load saves them once there's room" {
+  set_time_limit(120s)
+  first = open_game()
+  first.set_storage_full(true)
+  press(first, "Chef's surprise, 0 served")
+  cut_at(first, (41, -56, -20))
+  first.click("Dismiss")
+  expect not has_notice(first)
+  win(first, "Hexagon")
+  expect has_notice(first)
+  first.set_storage_full(false)
+  win(open_game(), "Triangle")
+  expect load_into(first, "pudding1-8388608-0-1-288-2041915695")
+    == "Loaded 2 new hearts on the menu."
+  expect not has_notice(first)
+  reload(first)
+  expect menu_of(first)
+    == json.decode<Save>(`{"best":{"Triangle":3,"Hexagon":3,"Heart":2},"surprises":1}`)
 }

@@ -1,7 +1,7 @@
 import test_tabs { BrowserTab, css, open_tab, wait }
 import ./helpers {
-  closing, courses, cut_at, open_banquet, open_game, open_order, open_with, perfect_cuts,
-  play_perfectly, press, reload, scores, standing,
+  closing, courses, cut_at, load_into, open_banquet, open_game, open_order, open_with, perfect_cuts,
+  play_perfectly, press, reload, scores, standing, submit,
 }
 import ./rules/banquet { Banquet, Banquets }
 import ./rules/code { Carried, read_code }
@@ -56,21 +56,6 @@ fn code_in(tab: BrowserTab) -> Text {
   shown = tab.value("Your code")
   press(tab, "Back to the pudding")
   shown
-}
-
-// With the trophy's dialog open, this loads a code and gives what the page says.
-fn submit(tab: BrowserTab, pasted: Str) -> Text {
-  tab.type("Load a code", "")
-  if not pasted.is_empty() { tab.paste("Load a code", pasted) }
-  tab.click("Load")
-  tab.texts(css("#loaded")).join("")
-}
-
-fn load_into(tab: BrowserTab, pasted: Str) -> Text {
-  press(tab, "Banquet scores")
-  notice = submit(tab, pasted)
-  press(tab, "Back to the pudding")
-  notice
 }
 
 test "a code carries the menu's hearts and the surprises, but not the sound" {
