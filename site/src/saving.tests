@@ -1,6 +1,9 @@
 import json { Json }
+import random
 import test_tabs { BrowserTab, css, open_blank_tab, role, wait }
 import ./helpers { aim, cut_at, load_into, open_game, open_order, press, reload, serve }
+import ./rules/banquet { Banquets }
+import ./rules/code { Carried }
 import ./rules/cut { Cut }
 import ./rules/menu { recipes }
 import ./rules/surprise { surprise }
@@ -154,4 +157,94 @@ test "each win that can't be saved says so, and a Load saves them once there's r
   reload(first)
   expect menu_of(first)
     == json.decode<Save>(`{"best":{"Triangle":3,"Hexagon":3,"Heart":2},"surprises":1}`)
+}
+
+fn better_of(one: Save, other: Save) -> Save {
+  var best = one.best
+  for name, hearts in other.best { best[name] = max(hearts, best.get(name) else 0) }
+
+  Save { best, surprises: max(one.surprises, other.surprises) }
+}
+
+fn hearts_on(position: Int, hearts: Int) -> Save {
+  Save { best: Map.of([position], at => (recipes[at].name, hearts)) }
+}
+
+// With reduced motion, a cut's hearts are shown at once.
+fn open_still() -> BrowserTab {
+  tab = open_blank_tab()
+  tab.set_reduced_motion(true)
+  tab.visit("/")
+  tab.set_frame_rate(4)
+  tab
+}
+
+table Step     | weight: F64 {
+  win_order    | 4.0
+  win_surprise | 1.0
+  load         | 2.0
+  fill_or_free | 3.0
+  dismiss      | 3.0
+  reload       | 0.5
+}
+
+test "whatever two tabs do as storage fills and empties, shown hearts are saved or said not to be" {
+  set_time_limit(300s)
+  var rng = random.new(each(1..=4))
+  tabs = [open_still(), open_still()]
+  var saved = Save {}, is_full = false
+
+  // What each tab has earned since it was loaded, and whether a notice has been left undismissed.
+  var earned = [Save {}, Save {}], is_told = [false, false]
+  for _ in 0..30 {
+    (player, position) = (rng.below(2), rng.below(recipes.size))
+    tab = tabs[player]
+    var gain: Save? = none
+    match Step.all[rng.weighted(Step.all.map(step => step.weight)) else panic("none is 0")] {
+      :win_order => {
+        open_order(tab, recipes[position].name)
+        aim(tab, recipes[position].chefs_cut)
+        press(tab, "Cut")
+        gain = hearts_on(position, 3)
+      }
+      :win_surprise => {
+        number = better_of(saved, earned[player]).surprises + 1
+        press(tab, "Chef's surprise, {number - 1} served")
+        aim(tab, surprise(number).recipe.chefs_cut)
+        press(tab, "Cut")
+        gain = Save { surprises: number }
+      }
+      :load => {
+        var theirs = Carried { hearts: List.filled(12, 0), surprises: 0, banquets: Banquets() }
+        theirs.hearts[position] = 2
+        expect load_into(tab, theirs.code()).contains("no room") == is_full
+        if not is_full { gain = hearts_on(position, 2) }
+      }
+      :fill_or_free => {
+        is_full = not is_full
+        for either in tabs { either.set_storage_full(is_full) }
+      }
+      :dismiss => {
+        if has_notice(tab) { press(tab, "Dismiss") }
+        is_told[player] = false
+      }
+      :reload => {
+        reload(tab)
+        earned[player] = Save {}
+      }
+    }
+
+    if gain is some(gained) {
+      earned[player] = better_of(earned[player], gained)
+      is_told[player] = is_full
+      if not is_full { saved = better_of(saved, earned[player]) }
+    }
+
+    expect save_in(tab) == saved
+    for at, either in tabs {
+      shown = better_of(saved, earned[at])
+      expect menu_of(either) == shown
+      expect has_notice(either) == (is_told[at] and shown != saved)
+    }
+  }
 }
