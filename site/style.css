@@ -300,6 +300,24 @@ dialog {
   color: var(--cream);
 }
 
+/* It lies over the title, where it covers no control, even on a phone. */
+.unsaved {
+  position: fixed;
+  z-index: 1;
+  display: flex;
+  align-items: center;
+  width: 230px;
+  padding-inline-start: 8px;
+  border: 1px solid var(--gold);
+  border-radius: var(--radius);
+  background: var(--gold);
+  color: #4a1730;
+  font-size: 0.8rem;
+  line-height: 1.2;
+}
+
+.unsaved button { flex: none; height: 40px; padding-inline: 8px; color: inherit; text-decoration: underline; }
+
 .tools { display: flex; }
 .tools button[aria-pressed]:not(:hover) { background: none; }
 .how-to { font-size: 0.92rem; }

@@ -4,6 +4,7 @@ import ./banquet_bar { BanquetBar }
 import ./cards { Cards }
 import ./closing_card { ClosingCard }
 import ./controls { Controls }
+import ./earnings { UnsavedNotice }
 import ./ledger
 import ./menu_bar { MenuBar }
 import ./ending { Ending }
@@ -18,8 +19,7 @@ import ./transfer
 // Nothing else can write to the browser's storage, so saved hearts only come from a round or a
 // code.
 claim never uses Storage.set except [
-  game.save_hearts,
-  game.take_in_hearts,
+  earnings.change,
   ledger.change,
   sound.toggle_sound,
   transfer.has_room_for,
@@ -27,6 +27,7 @@ claim never uses Storage.set except [
 
 view Page() {
   <div class="table dark" on.keydown={press_key(event)}>
+    <UnsavedNotice/>
     <header>
       if game.is_course {
         <BanquetBar/>

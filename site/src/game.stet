@@ -1,8 +1,8 @@
 // The state of the game.
-import storage
 import widgets/dialog
 import ./draw/camera { Angle }
 import ./draw/motion { eased }
+import ./earnings
 import ./ledger
 import ./rules/banquet { Banquets }
 import ./rules/code { Carried }
@@ -18,9 +18,7 @@ const rest_time = 3.4
 
 pub type Phase = aiming | parting | revealed
 
-live saved = storage.slot("pudding", Progress())
-
-pub var round = Round(@saved.value.next_ticket())
+pub var round = Round(earnings.progress.next_ticket())
 pub var angle = Angle {}
 pub var is_hint_shown = false
 pub var is_ending_shown = false
@@ -57,7 +55,7 @@ pub live shown = if @phase == :parting and not @order.has_preview() { none } els
 
 // Hearts are saved as soon as they're won, but showing them then would give the verdict away.
 var progress_before_cut = Progress()
-pub live progress = if @phase == :parting { @progress_before_cut } else { @saved.value }
+pub live progress = if @phase == :parting { @progress_before_cut } else { earnings.progress }
 
 // So would a banquet's puddings.
 var banquets_before_cut = Banquets()
@@ -69,7 +67,7 @@ pub live banquets = if @is_course and @phase == :parting {
 }
 
 // A code doesn't wait for the halves to part, since it would then leave out the cut.
-pub live carried = Carried.of(@saved.value, ledger.banquets)
+pub live carried = Carried.of(earnings.progress, ledger.banquets)
 
 pub live is_banquet_over = @is_course and @banquets.present().is_over()
 
@@ -80,10 +78,10 @@ pub live is_closing_card_shown =
 pub live is_limited = @is_course
   and (if @phase == :aiming { @banquets } else { @banquets_before_cut }).present().is_angle_set
 
-// Whatever the open round has won is in the saved progress. Every page test checks this.
+// Whatever the open round has won is in the progress or the banquet. Every page test checks this.
 tested claim match @ticket {
-  :menu(position) => @saved.value.hearts_for(recipes[position].name) >= @hearts
-  :surprise(number) => @hearts == 0 or @saved.value.surprises >= number
+  :menu(position) => earnings.progress.hearts_for(recipes[position].name) >= @hearts
+  :surprise(number) => @hearts == 0 or earnings.progress.surprises >= number
   :course(number, position) => ledger.banquets.all[number - 1].hearts[position] >= @hearts
 }
 
@@ -131,7 +129,7 @@ pub fn open_next() {
 
 pub fn open_surprise() {
   leave_ending()
-  open(@saved.value.next_surprise())
+  open(earnings.progress.next_surprise())
 }
 
 pub fn open_banquet() {
@@ -204,28 +202,15 @@ pub fn serve() {
   glide.stop()
   @round = played
   restart_clock()
-  @progress_before_cut = @saved.value
-  if @hearts > 0 and not @is_course { save_hearts() }
-}
-
-fn save_hearts() {
-  played = @round
-  @saved.change(it => it.credit(played))
+  @progress_before_cut = earnings.progress
+  if @hearts > 0 { earnings.credit(@round) }
 }
 
 // Gives the progress as it was just before, or none if the code's couldn't be saved.
 pub fn load(theirs: Carried) -> Carried? {
   old_banquets = try ledger.take_in(theirs.banquets)
-  old_progress = take_in_hearts(theirs)
-  if @saved.has_failed { none } else { Carried.of(old_progress, old_banquets) }
-}
-
-fn take_in_hearts(theirs: Carried) -> Progress {
-  @saved.change(it => {
-    was = copy it
-    it.take_in(theirs.hearts, theirs.surprises)
-    was
-  })
+  old_progress = try earnings.take_in(theirs)
+  Carried.of(old_progress, old_banquets)
 }
 
 pub fn try_again() {

@@ -1,7 +1,10 @@
 import json { Json }
 import random
 import test_tabs { BrowserTab, css, open_blank_tab, role, wait }
-import ./helpers { aim, cut_at, load_into, open_game, open_order, press, reload, serve }
+import ./helpers {
+  aim, cut_at, load_into, open_banquet, open_game, open_order, open_with, perfect_cuts, press,
+  reload, serve,
+}
 import ./rules/banquet { Banquets }
 import ./rules/code { Carried }
 import ./rules/cut { Cut }
@@ -157,6 +160,40 @@ test "each win that can't be saved says so, and a Load saves them once there's r
   reload(first)
   expect menu_of(first)
     == json.decode<Save>(`{"best":{"Triangle":3,"Hexagon":3,"Heart":2},"surprises":1}`)
+}
+
+test "a tab with unsaved hearts keeps another's that it hasn't heard of" {
+  set_time_limit(120s)
+  tab = open_game()
+  tab.set_storage_full(true)
+  win(tab, "Oval")
+  tab.set_storage_full(false)
+  tab.store(:local, "pudding", `{"best":{"Oval":1,"Kite":2},"surprises":7}`, is_heard: false)
+  win(tab, "Oval")
+  expect save_in(tab) == json.decode<Save>(`{"best":{"Oval":3,"Kite":2},"surprises":7}`)
+}
+
+test "a win in a banquet saves the menu's unsaved hearts, and adds none" {
+  set_time_limit(120s)
+  tab = open_game()
+  tab.set_storage_full(true)
+  win(tab, "Oval")
+  tab.set_storage_full(false)
+  open_banquet(tab)
+  cut_at(tab, perfect_cuts[0])
+  expect save_in(tab) == hearts_on(0, 3) and not has_notice(tab)
+}
+
+test "hearts that are won again need no room, unless storage has been cleared since" {
+  set_time_limit(120s)
+  tab = open_with("pudding", `{"best":{"Oval":3},"surprises":0}`)
+  tab.set_storage_full(true)
+  win(tab, "Oval")
+  expect not has_notice(tab)
+  tab.set_storage_full(false)
+  tab.store(:local, "pudding", none, is_heard: false)
+  win(tab, "Oval")
+  expect save_in(tab) == hearts_on(0, 3)
 }
 
 fn better_of(one: Save, other: Save) -> Save {

@@ -91,3 +91,16 @@ pub fn Progress.take_in(edit self, hearts: MenuHearts, surprises: u32) {
 
   @surprises = max(@surprises, surprises)
 }
+
+// The better of two tabs' progress.
+pub fn Progress.joined(self, other: Progress) -> Progress {
+  claim every recipe in recipes {
+    result.hearts_for(recipe.name) == max(@hearts_for(recipe.name), other.hearts_for(recipe.name))
+  }
+
+  claim result.surprises == max(@surprises, other.surprises)
+
+  var both = self
+  both.take_in(other.menu_hearts(), other.surprises)
+  both
+}
