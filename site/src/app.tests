@@ -1,6 +1,7 @@
 import test_tabs { css, open_blank_tab, open_tab, wait }
 import ./helpers {
-  aim, current_order, expect_fit_on_phone, open_game, open_order, press, serve, standing,
+  aim, current_order, expect_fit_on_phone, open_game, open_on_phone, open_order, press, serve,
+  standing,
 }
 import ./rules/cut { Cut }
 import ./rules/menu { recipes }
@@ -84,6 +85,11 @@ test "on a short laptop screen, Cut is in view without scrolling" {
   tab.resize(1280, 620)
   button = tab.bounding_box("Cut")
   expect button.y + button.height < 620.0
+}
+
+test "on a touch screen at 390 by 800, Cut is in view without scrolling" {
+  button = open_on_phone(has_touch: true).bounding_box("Cut")
+  expect button.y + button.height <= 800.0
 }
 
 test "at 390 by 800, every order fits without scrolling, with its hint and its last try too" {

@@ -74,6 +74,17 @@ pub fn open_order(tab: BrowserTab, name: Str) {
 
 pub fn current_order(tab: BrowserTab) -> Text { tab.name_of(css(".order[aria-current]")) }
 
+// A touch screen gets larger buttons and sliders.
+pub fn open_on_phone(has_touch: Bool) -> BrowserTab {
+  tab = open_blank_tab()
+  if has_touch { tab.add_touch_screen() }
+  tab.resize(390, 800)
+  tab.visit("/")
+  tab.set_frame_rate(4)
+  wait(2s)
+  tab
+}
+
 // The pudding was 366 pixels wide before the page was made to fit.
 pub fn expect_fit_on_phone(tab: BrowserTab) {
   page = tab.bounding_box(css(".table"))
