@@ -1,7 +1,7 @@
-import test_tabs { css, open_blank_tab, open_tab, wait }
+import test_tabs { BrowserTab, css, open_blank_tab, open_tab, wait }
 import ./helpers {
-  aim, current_order, expect_fit_on_phone, open_game, open_on_phone, open_order, press, serve,
-  standing,
+  aim, current_order, expect_apart, expect_fit_on_phone, open_game, open_on_phone, open_order,
+  press, serve, standing, verdict,
 }
 import ./rules/cut { Cut }
 import ./rules/menu { recipes }
@@ -87,20 +87,32 @@ test "on a short laptop screen, Cut is in view without scrolling" {
   expect button.y + button.height < 620.0
 }
 
-test "on a touch screen at 390 by 800, Cut is in view without scrolling" {
-  button = open_on_phone(has_touch: true).bounding_box("Cut")
+test "on a touch screen at 390 by 800, Cut is in view, and the buttons are a finger's size" {
+  tab = open_on_phone(has_touch: true)
+  button = tab.bounding_box("Cut")
   expect button.y + button.height <= 800.0
+  for (selector, size) in [(".tools button", 44.0), (".dial button, .stage button", 36.0)] {
+    for box in tab.bounding_boxes(css(selector)) { expect min(box.width, box.height) >= size }
+  }
+}
+
+// The blade is left where it opens, at 8, 90, 24.
+fn expect_fit_through_a_cut(tab: BrowserTab) {
+  expect_fit_on_phone(tab)
+  serve(tab)
+  expect_fit_on_phone(tab)
+  for button in ["Try again", "Hint"] {
+    press(tab, button)
+    expect_fit_on_phone(tab)
+  }
 }
 
 test "at 390 by 800, every order fits without scrolling, with its hint and its last try too" {
-  set_time_limit(180s)
-  tab = open_game()
-  tab.resize(390, 800)
+  set_time_limit(300s)
+  tab = open_on_phone(has_touch: each(true, false))
   for recipe in recipes {
     open_order(tab, recipe.name)
-    expect_fit_on_phone(tab)
-    tab.click("Hint")
-    expect_fit_on_phone(tab)
+    expect_fit_through_a_cut(tab)
   }
 
   aim(tab, Cut { tilt: 90, swing: -180, slide: -100 })
@@ -108,7 +120,34 @@ test "at 390 by 800, every order fits without scrolling, with its hint and its l
   expect_fit_on_phone(tab)
   tab.click("Try again")
   expect_fit_on_phone(tab)
-  tab.click("Chef's surprise, 0 served")
+  press(tab, "Chef's surprise, 0 served")
+  expect_fit_through_a_cut(tab)
+}
+
+test "on a touch screen at 390 by 800, each course of Banquets 1 and 2 fits" {
+  set_time_limit(300s)
+  tab = open_on_phone(has_touch: true)
+  for start in ["Banquet", "Start Banquet 2"] {
+    press(tab, start)
+    for position in 0..6 {
+      expect_fit_through_a_cut(tab)
+      press(tab, if position == 5 { "Finish" } else { "Move on" })
+      press(tab, "Leave it")
+    }
+  }
+}
+
+test "at 390 by 800, the news that a save has failed fits too" {
+  set_time_limit(120s)
+  tab = open_on_phone(has_touch: each(true, false))
+  tab.set_storage_full(true)
+  aim(tab, recipes[0].chefs_cut)
+  serve(tab)
+  expect tab.is_visible(css(".unsaved"))
+  expect_apart(tab, ".unsaved, .tools, nav, main")
+  expect_fit_on_phone(tab)
+  for button in ["Banquet", "Hint", "Cut"] { press(tab, button) }
+  expect verdict(tab).starts_with("The banquet can't go on")
   expect_fit_on_phone(tab)
 }
 

@@ -2,8 +2,8 @@
 import test_tabs { BrowserTab, css, wait }
 import ./helpers {
   aim, captions, closing, courses, current_order, cut_at, expect_fit_on_phone, last_try,
-  open_banquet, open_game, open_order, perfect_cuts, play_perfectly, press, readings, reload, serve,
-  standing, verdict,
+  open_banquet, open_game, open_on_phone, open_order, perfect_cuts, play_perfectly, press, readings,
+  reload, serve, standing, verdict,
 }
 import ./rules/cut { Cut }
 
@@ -155,8 +155,8 @@ test "the chef's angle limits a course to one heart, through a reload and anothe
 
 test "a banquet fits without scrolling at 390 by 800, and Cut is in view on a short laptop screen" {
   set_time_limit(240s)
-  tab = open_game()
-  tab.resize(390, 800)
+  has_touch = each(true, false)
+  tab = open_on_phone(has_touch)
   open_banquet(tab)
   for button in ["Hint", "Set the angle", "Take the help"] {
     press(tab, button)
@@ -170,6 +170,8 @@ test "a banquet fits without scrolling at 390 by 800, and Cut is in view on a sh
     expect_fit_on_phone(tab)
   }
 
+  // A laptop has a mouse.
+  if has_touch { return }
   for height in [620, 690, 730] {
     tab.resize(1280, height)
     button = tab.bounding_box("Cut")

@@ -74,6 +74,7 @@ test "in each of Banquets 2 to 21, the chef's cuts score 24 from the sliders, on
   number = each(2..=21)
   tab = open_blank_tab()
   tab.set_reduced_motion(true)
+  tab.add_touch_screen()
   tab.resize(390, 800)
   tab.store(
     :local,
