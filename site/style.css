@@ -306,13 +306,13 @@ dialog {
   z-index: 1;
   display: flex;
   align-items: center;
-  width: 230px;
-  padding-inline-start: 8px;
+  width: 280px;
+  padding: 7px 4px 7px 12px;
   border: 1px solid var(--gold);
   border-radius: var(--radius);
   background: var(--gold);
   color: #4a1730;
-  font-size: 0.8rem;
+  font-size: 0.9rem;
   line-height: 1.2;
 }
 
@@ -439,9 +439,11 @@ dialog h2[tabindex] { outline: none; }
   .table { gap: 6px; padding: 6px 12px; }
   header { gap: 4px 0; }
   h1 { font-size: min(1.3rem, 5vw); }
+  hgroup { flex: 1; }
   hgroup p { font-size: 0.75rem; }
   .banquet-bar h1 { font-size: min(1.15rem, 4.7vw); }
   .banquet-bar p { font-size: 0.85rem; }
+  .unsaved { width: min(280px, 100vw - 160px); padding: 0 0 0 8px; font-size: 0.8rem; }
   .cards { gap: 2px 8px; }
   .cards figure { padding: 4px; }
   .cards canvas { width: 100px; }
@@ -482,4 +484,15 @@ dialog h2[tabindex] { outline: none; }
     width: min(100%, 520px);
     margin-inline: auto;
   }
+}
+
+/* A touch screen's buttons and sliders are larger, and their room comes out of the gaps. */
+@media (max-width: 860px) and (pointer: coarse) {
+  .table { gap: 4px; padding-block: 2px; }
+  header { gap: 0; }
+  hgroup p { font-size: 0.72rem; }
+  main { gap: 0; }
+  .cards { margin-top: 4px; }
+  .controls { gap: 4px; margin-top: 2px; }
+  .dials { gap: 0; padding-block: 0; }
 }
