@@ -1,5 +1,7 @@
 import test_tabs { css, role, wait }
-import ./helpers { open_game, readings, stage_color }
+import ./helpers {
+  open_banquet, open_game, play_perfectly, press, readings, scores, stage_color, submit,
+}
 
 with test_tabs
 
@@ -51,4 +53,18 @@ test "the help tells how to take progress to another device" {
   tab = open_game()
   tab.click("How to play")
   expect tab.texts(css(".code-rules li"))[0].starts_with("The trophy has your code")
+}
+
+test "a code can end the banquet in progress, and the help doesn't say that it can't" {
+  set_time_limit(120s)
+  tab = open_game()
+  open_banquet(tab)
+  play_perfectly(tab, 0, 1)
+  press(tab, "Banquet scores")
+  expect submit(tab, "pudding1-0-0-1-940-3842726072") == "Loaded 1 finished banquet."
+  expect scores(tab) == ["Banquet 1: Best 3"]
+  for button in ["Back to the pudding", "How to play"] { press(tab, button) }
+  for promise in ["stays as it is", "never undoes"] {
+    expect not tab.has_text(css(".how-to"), promise)
+  }
 }
