@@ -1,6 +1,6 @@
 import test_tabs { css, role, wait }
 import ./helpers {
-  open_banquet, open_game, play_perfectly, press, readings, scores, stage_color, submit,
+  open_banquet, open_game, open_with, play_perfectly, press, readings, scores, stage_color, submit,
 }
 
 with test_tabs
@@ -67,4 +67,24 @@ test "a code can end the banquet in progress, and the help doesn't say that it c
   for promise in ["stays as it is", "never undoes"] {
     expect not tab.has_text(css(".how-to"), promise)
   }
+}
+
+test "the help tells of each thing that a code can do to a banquet" {
+  set_time_limit(120s)
+
+  // In the codes, Banquet 1 ran out of puddings on the Kite, or was played perfectly.
+  (poor, perfect) = ("pudding1-0-0-1-940-3842726072", "pudding1-0-0-2-1277805-1156-2125773034")
+  (puddings, code, score, words) = each(
+    (11, poor, 3, "that's further along can take the place of the one in progress"),
+    (7, perfect, 24, "for better or worse"),
+    (0, perfect, 3, "A finished banquet never changes."),
+  )
+
+  on_the_kite = `{"all":[{"course":1,"hearts":[3,0,0,0,0,0],"puddings":` + "{puddings}" + "}]}"
+  tab = open_with("banquets", on_the_kite)
+  press(tab, "Banquet scores")
+  _ = submit(tab, code)
+  expect scores(tab) == ["Banquet 1: Best {score}"]
+  for button in ["Back to the pudding", "How to play"] { press(tab, button) }
+  expect tab.has_text(css(".code-rules"), words)
 }
