@@ -80,7 +80,7 @@ pub view Help() {
           "The trophy has your code, which holds your hearts, surprises and banquets. Copy it, send it to yourself, and Load it on the other device."
         </li>
         <li>
-          "Loading never undoes anything. A banquet that you've played differently on that device stays as it is there, so load before you play on."
+          "A code's banquet that's further along can take the place of the one in progress, for better or worse, so load before you play on. A finished banquet never changes."
         </li>
       </ul>
       <shortcuts.Sheet commands={commands}/>
