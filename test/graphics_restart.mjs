@@ -26,6 +26,9 @@ async function picturesAtRest(tab) {
   for (;;) {
     const before = await pictures(tab);
     await sleep(500);
+
+    // A busy machine may have drawn no frame in that time.
+    for (let frame = 0; frame < 4; frame++) await tab.run(() => new Promise(requestAnimationFrame));
     if ((await changedSince(tab, before)).length === 0) return before;
   }
 }
@@ -45,14 +48,27 @@ async function expectBack(tab, screen, pictureCount) {
   const before = await picturesAtRest(tab);
   assert.equal(before.filter(picture => !picture.isBlank).length, pictureCount, screen);
   await restartGraphics(tab);
-  if (await becomesTrue(async () => (await changedSince(tab, before)).length === 0)) return;
-  console.error(`${screen}: these didn't come back:`, await changedSince(tab, before));
-  process.exitCode = 1;
+  const isBack = await becomesTrue(async () => (await changedSince(tab, before)).length === 0);
+  assert(isBack, `${screen}: these didn't come back: ${(await changedSince(tab, before)).join("; ")}`);
 }
 
 await withGame(flags, async tab => {
-  for (const button of ["Banquet", "Cut", "Try again"]) await tab.press(button);
+  await tab.press("Hexagon, 0 hearts");
+  await tab.aim(55, 45, 0);
+  await expectBack(tab, "A preview", 3);
+  await tab.press("Cut");
+  await expectBack(tab, "A served slice", 3);
+
+  await tab.press("Banquet");
+  await expectBack(tab, "By eye", 2);
+  for (const button of ["Cut", "Try again"]) await tab.press(button);
   await expectBack(tab, "Last try", 3);
   const words = await tab.run(() => document.body.textContent);
   assert(words.includes("11 puddings left") && words.includes("Last try"));
+
+  for (const button of [...Array(5).fill("Move on"), "Finish"]) {
+    await tab.press(button);
+    await tab.press("Leave it");
+  }
+  await expectBack(tab, "The closing card", 8);
 });
