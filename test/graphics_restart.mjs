@@ -53,6 +53,8 @@ async function expectBack(tab, screen, pictureCount) {
 }
 
 await withGame(flags, async tab => {
+  // Each frame is slow on this GPU, and with reduced motion the halves come to rest at once.
+  await tab.setMedia({ "prefers-reduced-motion": "reduce" });
   await tab.press("Hexagon, 0 hearts");
   await tab.aim(55, 45, 0);
   await expectBack(tab, "A preview", 3);

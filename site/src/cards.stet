@@ -31,12 +31,16 @@ pub view Cards() {
 }
 
 view RequestCard() {
+  fn paint_card() {
+    pen = fresh_pen(document.element("canvas#request"), card_width) else return
+    paint_request(pen, game.order)
+  }
+
   task paint {
     restart on game.order
 
     await next_draw()
-    pen = fresh_pen(document.element("canvas#request"), card_width) else return
-    paint_request(pen, game.order)
+    paint_card()
   }
 
   <figure class="request">
@@ -47,6 +51,7 @@ view RequestCard() {
       height="440"
       role="img"
       aria-label="The request: {game.recipe.name}"
+      on.mount={element.on_contextrestored(_ => paint_card())}
     ></canvas>
     <figcaption>
       {counts(measure(game.order.request))}
@@ -67,13 +72,17 @@ view SliceCard() {
     0.0
   }
 
+  fn paint_card() {
+    pen = fresh_pen(document.element("canvas#slice"), card_width) else return
+    slice = @pictured else return
+    paint_slice(pen, game.order, slice, @matched)
+  }
+
   task paint {
     restart on @pictured, @matched
 
     await next_draw()
-    pen = fresh_pen(document.element("canvas#slice"), card_width) else return
-    slice = @pictured else return
-    paint_slice(pen, game.order, slice, @matched)
+    paint_card()
   }
 
   <figure class="slice" class.covered={@pictured is none} class.last-try={@is_last_try}>
@@ -94,6 +103,7 @@ view SliceCard() {
       height="440"
       role="img"
       aria-label="The face of your cut"
+      on.mount={element.on_contextrestored(_ => paint_card())}
     ></canvas>
     if @pictured is some(slice) {
       if @is_last_try {

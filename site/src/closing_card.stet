@@ -39,13 +39,21 @@ pub view ClosingCard() {
 view Course(banquet: Int, position: Position, hearts: Hearts) {
   live order = course(banquet, position)
 
+  fn paint(canvas: HTMLCanvasElement) {
+    pen = fresh_pen(canvas, card_width) else return
+    paint_request(pen, @order)
+  }
+
   <li>
     <canvas
       width="220"
       height="220"
       role="img"
       aria-label="The request: {@order.recipe.name}"
-      on.mount={if fresh_pen(element, card_width) is some(pen) { paint_request(pen, @order) }}
+      on.mount={
+        paint(element)
+        element.on_contextrestored(_ => paint(element))
+      }
     ></canvas>
     <span class="name">{@order.recipe.name}</span>
     <HeartRow hearts={hearts}/>

@@ -32,7 +32,8 @@ live upper = game.round.served.map(slice => Section.upper(game.recipe, slice.cut
 // This stops changing once the picture is still.
 live motion = if game.phase == :aiming { jiggle(game.seconds) } else { game.seconds }
 
-fn paint_stage(pen: Pen) {
+fn paint_stage() {
+  pen = fresh_pen(document.element("canvas#stage"), stage_width) else return
   ring = game.recipe.ring
   if game.round.served is some(slice) and not slice.is_miss() and @upper is some(upper) {
     paint_parting(pen, @mesh, ring, slice, upper, game.angle, game.seconds)
@@ -100,8 +101,7 @@ pub view Stage() {
     restart on game.round, game.angle, @motion, @lit
 
     await next_draw()
-    pen = fresh_pen(document.element("canvas#stage"), stage_width) else return
-    paint_stage(pen)
+    paint_stage()
   }
 
   <section class="stage" class.cut={game.phase != :aiming}>
@@ -112,6 +112,7 @@ pub view Stage() {
       role="img"
       class.on-handle={@lit is not none}
       aria-label="The pudding, with the blade through it"
+      on.mount={element.on_contextrestored(_ => paint_stage())}
       on.pointerdown={press(event)}
       on.pointermove={move(event)}
       on.pointerup={release(event)}

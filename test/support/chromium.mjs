@@ -86,8 +86,13 @@ async function openTab(sendToBrowser, url) {
     }
   }
 
+  function setMedia(values) {
+    const features = Object.entries(values).map(([name, value]) => ({ name, value }));
+    return send("Emulation.setEmulatedMedia", { features });
+  }
+
   await send("Page.navigate", { url });
-  return { send, sendToBrowser, run, press, aim };
+  return { send, sendToBrowser, run, press, aim, setMedia };
 }
 
 // Opens the game in a browser that has never played, and passes its tab to `play`.
