@@ -38,6 +38,10 @@ async function measure(selector, png) {
     .flatMap(button => boxesIn(button).map(box => [button.ariaLabel ?? button.textContent, contrastIn(box)]));
 }
 
+function boxOf(tab, selector) {
+  return tab.run(selector => document.querySelector(selector).getBoundingClientRect().toJSON(), selector);
+}
+
 async function screenshot(tab, clip) {
   await tab.run(async () => {
     await new Promise(requestAnimationFrame);
@@ -64,7 +68,32 @@ for (const theme of ["light", "dark"]) {
       "prefers-reduced-motion": "reduce",
     });
 
-    await tab.press("Oval, 0 hearts");
-    await expectPlain(tab, theme, "[aria-label=Sound], [aria-current]");
+    for (const button of ["Oval, 0 hearts", "Cut", "Kite, 0 hearts", "Chef's surprise, 0 served", "Banquet"]) {
+      await tab.press(button);
+      await expectPlain(tab, `${theme}, after ${button}`, "button:enabled");
+    }
+
+    const sound = "[aria-label=Sound]";
+    const looks = new Set();
+    for (const state of ["muted", "on"]) {
+      await tab.press("Sound");
+      await expectPlain(tab, `${theme}, sound ${state}`, sound);
+      looks.add(await screenshot(tab, { ...await boxOf(tab, sound), scale: 1 }));
+    }
+    assert.equal(looks.size, 2, `${theme}: Sound looks the same on and muted`);
+
+    for (const selector of [sound, "[aria-current]"]) {
+      const { x, y, width, height } = await boxOf(tab, selector);
+      await tab.send("Input.dispatchMouseEvent", { type: "mouseMoved", x: x + width / 2, y: y + height / 2 });
+      await expectPlain(tab, `${theme}, under the pointer`, `${selector}:hover`);
+    }
+
+    for (const button of [...Array(5).fill("Move on"), "Finish"]) {
+      await tab.press(button);
+      await tab.press("Leave it");
+    }
+    await expectPlain(tab, `${theme}, the closing card`, "dialog button");
+    for (const button of ["Close", "Banquet scores"]) await tab.press(button);
+    await expectPlain(tab, `${theme}, the trophy`, "dialog button");
   });
 }
