@@ -412,6 +412,13 @@ dialog h2[tabindex] { outline: none; }
 
 .trophy > .primary { margin-top: 14px; }
 
+/* A high-contrast theme leaves a pressed or current button's colors to the page. */
+@media (forced-colors: active) {
+  .tools button[aria-pressed=true]:not(:hover) { background: Highlight; color: HighlightText; }
+  .order[aria-current] { background: ButtonFace; color: ButtonText; box-shadow: inset 0 0 0 2px Highlight; }
+  .order small { color: inherit; }
+}
+
 @media (max-width: 1240px) {
   .order { width: 35px; }
   .puddings { display: none; }
