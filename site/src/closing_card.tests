@@ -1,7 +1,7 @@
-import test_tabs { css, open_blank_tab, wait }
+import test_tabs { BrowserTab, css, open_blank_tab, wait }
 import ./helpers {
-  aim, captions, card_color, closing, courses, expect_fit_on_phone, open_banquet, open_game,
-  open_with, play_perfectly, press, reload, scores, standing, verdict,
+  aim, captions, card_color, closing, courses, cut_at, expect_fit_on_phone, leave_uncut,
+  open_banquet, open_game, open_with, play_perfectly, press, reload, scores, standing, verdict,
 }
 import ./rules/course { course }
 
@@ -25,6 +25,69 @@ test "six perfect cuts score 24, which is kept, and an older save is left just a
   expect tab.count(css("nav .earned")) == 2 and tab.stored(:local, "pudding") == older
   open_banquet(tab)
   expect scores(tab) == ["Banquet 1: Best 24"] and tab.is_visible("Start Banquet 2")
+}
+
+test "after two banquets are left uncut, Banquet 3 has the courses that players know" {
+  set_time_limit(240s)
+  tab = open_game()
+  open_banquet(tab)
+  for next in [2, 3] {
+    leave_uncut(tab, 0, 6)
+    press(tab, "Start Banquet {next}")
+  }
+
+  for position, (name, cut) in [
+    ("Wishing star", (74, -174, -8)),
+    ("Six corners", (28, -75, 39)),
+    ("Seven corners", (36, 138, -13)),
+    ("Two to share", (52, -124, 16)),
+    ("Round window", (82, -55, -10)),
+    ("New moon", (79, -128, -18)),
+  ] {
+    expect tab.texts(css(".speech h2")) == [name]
+    cut_at(tab, cut)
+    press(tab, if position == 5 { "Finish" } else { "Move on" })
+  }
+
+  expect closing(tab) == "Banquet 3 scored 24: 18 hearts, plus 6 puddings left."
+}
+
+// How Alby looks on the closing card, and what he says.
+fn remark(tab: BrowserTab) -> Text {
+  "{tab.name_of(css(".remark svg"))}: {tab.texts(css(".remark p")).join("")}"
+}
+
+test "Alby is glum about a banquet that's left uncut" {
+  set_time_limit(120s)
+  tab = open_game()
+  open_banquet(tab)
+  leave_uncut(tab, 0, 6)
+  expect closing(tab).starts_with("Banquet 1 scored 0:")
+  expect remark(tab)
+    == "Alby, looking glum: Nobody got any dessert. Robin is passing round a packet of mints."
+}
+
+test "Alby is glum about a banquet in which only one course passed" {
+  set_time_limit(120s)
+  tab = open_game()
+  open_banquet(tab)
+  play_perfectly(tab, 0, 1)
+  leave_uncut(tab, 1, 6)
+  expect closing(tab).starts_with("Banquet 1 scored 3:")
+  expect remark(tab)
+    == "Alby, looking glum: Some of it was lovely. I'll tell the others that we ran out of spoons."
+}
+
+test "Alby is delighted by a banquet that wasted one pudding" {
+  set_time_limit(180s)
+  tab = open_game()
+  open_banquet(tab)
+  cut_at(tab, (8, 90, 24))
+  press(tab, "Try again")
+  play_perfectly(tab, 0, 6)
+  expect closing(tab).starts_with("Banquet 1 scored 23:")
+  expect remark(tab)
+    == "Alby, looking delighted: Every guest was served, and Robin squeezed my hand under the table."
 }
 
 const four_played = `

@@ -146,6 +146,14 @@ pub fn play_perfectly(tab: BrowserTab, from: Size, to: Size) {
   }
 }
 
+// Leaves each of these courses with no hearts.
+pub fn leave_uncut(tab: BrowserTab, from: Size, to: Size) {
+  for position in from..to {
+    press(tab, if position == 5 { "Finish" } else { "Move on" })
+    press(tab, "Leave it")
+  }
+}
+
 pub fn closing(tab: BrowserTab) -> Text {
   tab.texts(css(".closing h2, .closing .tally")).join(": ")
 }

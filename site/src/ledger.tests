@@ -1,8 +1,8 @@
 // A banquet, against reloads and other tabs.
 import test_tabs { css, role, wait }
 import ./helpers {
-  captions, cut_at, open_banquet, open_game, perfect_cuts, press, readings, reload, serve, standing,
-  verdict,
+  captions, cut_at, open_banquet, open_game, open_order, perfect_cuts, press, readings, reload,
+  serve, standing, verdict,
 }
 
 with test_tabs
@@ -64,6 +64,35 @@ test "a cut that can't be saved isn't served, since a reload would give its pudd
   open_banquet(tab)
   cut_at(tab, perfect_cuts[0])
   expect standing(tab) == "Crescent: 11 puddings left · 3 hearts"
+}
+
+test "a win on the menu is saved while the banquet is stopped, and doesn't start it again" {
+  set_time_limit(120s)
+  tab = open_game()
+  open_banquet(tab)
+  tab.set_storage_full(true)
+  serve(tab)
+  tab.set_storage_full(false)
+  open_order(tab, "Oval")
+  cut_at(tab, (43, 90, 4))
+  open_banquet(tab)
+  expect verdict(tab) == "The banquet can't go on until it can be saved. Reload to try again."
+  reload(tab)
+  open_banquet(tab)
+  expect tab.is_visible("Oval, 3 hearts")
+  expect standing(tab) == "Crescent: 12 puddings left · 0 hearts"
+  expect verdict(tab) == "Judge this one by eye, and keep clear of the ring."
+}
+
+test "banquets that can't be read start over without a notice, and the menu keeps its hearts" {
+  tab = open_game()
+  tab.store(:local, "pudding", `{"best":{"Oval":2}}`, is_heard: false)
+  tab.store(:local, "banquets", `{"all":[{"puddings":13}]}`, is_heard: false)
+  reload(tab)
+  open_banquet(tab)
+  expect tab.is_visible("Oval, 2 hearts") and tab.count(role(:alert)) == 0
+  expect tab.texts(css("h1")) == ["Banquet 1 · Course 1 of 6"]
+  expect standing(tab) == "Crescent: 12 puddings left · 0 hearts"
 }
 
 test "a limit from another tab applies to later cuts, heard of or not, and not to one that's served" {

@@ -1,7 +1,9 @@
 import test_tabs { css, open_blank_tab, role, wait }
 import ./rules/menu { recipes }
 import ./rules/surprise { surprise }
-import ./helpers { aim, captions, current_order, open_game, open_order, readings, serve }
+import ./helpers {
+  aim, captions, current_order, cut_at, open_game, open_order, press, readings, serve,
+}
 import ./rules/cut { Cut }
 
 with test_tabs
@@ -61,6 +63,23 @@ test "a surprise counts once, however often it's served, and another follows it"
   aim(tab, surprise(2).recipe.chefs_cut)
   serve(tab)
   expect current_order(tab) == "Chef's surprise, 2 served"
+}
+
+test "the first four surprises are the ones that players know" {
+  set_time_limit(120s)
+  tab = open_game()
+  press(tab, "Chef's surprise, 0 served")
+  for (name, cut) in [
+    ("Seven corners", (41, -56, -20)),
+    ("Three corners", (63, -139, -41)),
+    ("Seven corners", (38, 118, 19)),
+    ("Four corners", (77, -13, 42)),
+  ] {
+    expect tab.texts(css(".speech h2")) == [name]
+    cut_at(tab, cut)
+    expect captions(tab)[1].ends_with("100% alike")
+    press(tab, "Next order")
+  }
 }
 
 test "each order's name can be seen from the keyboard, without opening it" {

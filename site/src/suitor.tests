@@ -1,5 +1,5 @@
 import test_tabs { BrowserTab, css, role }
-import ./helpers { aim, open_game, open_order, readings, serve }
+import ./helpers { aim, captions, current_order, cut_at, open_game, open_order, readings, serve }
 import ./rules/cut { Cut }
 
 with test_tabs
@@ -52,4 +52,15 @@ test "Alby speaks of holes when a slice has too many or too few, and not for its
     serve(tab)
     expect speech(tab).starts_with(words)
   }
+}
+
+test "Alby minds a perfect shape that's too small, and a polygon with the wrong sides" {
+  tab = open_game()
+  open_order(tab, "Triangle")
+  cut_at(tab, (55, 45, 80))
+  expect captions(tab)[1] == "3 sides · 100% alike" and current_order(tab) == "Triangle, 0 hearts"
+  expect speech(tab) == "Robin will think that I'm stingy. A little more?"
+  open_order(tab, "Hexagon")
+  cut_at(tab, (0, 0, 0))
+  expect speech(tab) == "Robin will count the sides. Robin always counts."
 }

@@ -1,4 +1,4 @@
-import test_tabs { BrowserTab, css, open_tab, wait }
+import test_tabs { BrowserTab, css, open_tab, role, wait }
 import ./helpers {
   closing, courses, cut_at, load_into, open_banquet, open_game, open_order, open_with, perfect_cuts,
   play_perfectly, press, reload, scores, standing, submit,
@@ -79,6 +79,22 @@ test "a code carries the menu's hearts and the surprises, but not the sound" {
     expect phone.texts(css(".speech h2")) == ["Three corners"]
     reload(phone)
   }
+}
+
+test "a code includes hearts that couldn't be saved" {
+  set_time_limit(120s)
+  tab = open_game()
+  tab.set_storage_full(true)
+  cut_at(tab, (8, 90, 24))
+  expect tab.count(role(:alert)) == 0
+  press(tab, "Try again")
+  cut_at(tab, (43, 90, 4))
+  expect tab.count(role(:alert)) == 1
+  code = code_in(tab)
+  expect code == "pudding1-3-0-1-288-1925008546"
+  phone = open_phone()
+  expect load_into(phone, code) == "Loaded 3 new hearts on the menu."
+  expect phone.is_visible("Oval, 3 hearts")
 }
 
 // The next test shows that this is the code for Banquet 2's Sweetheart.
