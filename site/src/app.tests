@@ -1,7 +1,7 @@
-import test_tabs { BrowserTab, css, open_blank_tab, open_tab, wait }
+import test_tabs { BrowserTab, css, wait }
 import ./helpers {
-  aim, current_order, expect_apart, expect_fit_on_phone, open_game, open_on_phone, open_order,
-  press, serve, standing, verdict,
+  Screen, aim, current_order, expect_apart, expect_fit_on_phone, open_game, open_order, press,
+  serve, standing, verdict,
 }
 import ./rules/cut { Cut }
 import ./rules/menu { recipes }
@@ -37,8 +37,7 @@ test "a double click on Next order doesn't cut the next pudding" {
 // The sliders' steppers and the Sound switch are left out, since each press of those should count.
 test "all through an order, a double click on a button does just what one click does" {
   set_time_limit(180s)
-  (once, twice) = (open_tab("/"), open_tab("/", browser: "another"))
-  for tab in [once, twice] { tab.set_frame_rate(4) }
+  (once, twice) = (open_game(), open_game(browser: "another"))
   for button in [
     "Heart, 0 hearts", "Edge on", "Face on", "Hint", "Cut", "Try again", "Set the angle", "Cut",
     "Try again", "Cut", "Pop the question", "Surprise me", "How to play", "Back to the pudding",
@@ -56,9 +55,7 @@ test "all through an order, a double click on a button does just what one click 
 }
 
 test "with reduced motion, the verdict comes at once" {
-  tab = open_blank_tab()
-  tab.set_reduced_motion(true)
-  tab.visit("/")
+  tab = open_game(is_motion_reduced: true)
   tab.click("Cut")
   wait(100ms)
   expect tab.is_visible("Try again")
@@ -88,7 +85,7 @@ test "on a short laptop screen, Cut is in view without scrolling" {
 }
 
 test "on a touch screen at 390 by 800, Cut is in view, and the buttons are a finger's size" {
-  tab = open_on_phone(has_touch: true)
+  tab = open_game(screen: :phone)
   button = tab.bounding_box("Cut")
   expect button.y + button.height <= 800.0
   for (selector, size) in [(".tools button", 44.0), (".dial button, .stage button", 36.0)] {
@@ -109,7 +106,7 @@ fn expect_fit_through_a_cut(tab: BrowserTab) {
 
 test "at 390 by 800, every order fits without scrolling, with its hint and its last try too" {
   set_time_limit(300s)
-  tab = open_on_phone(has_touch: each(true, false))
+  tab = open_game(screen: each(Screen.phone, :narrow_window))
   for recipe in recipes {
     open_order(tab, recipe.name)
     expect_fit_through_a_cut(tab)
@@ -126,7 +123,7 @@ test "at 390 by 800, every order fits without scrolling, with its hint and its l
 
 test "on a touch screen at 390 by 800, each course of Banquets 1 and 2 fits" {
   set_time_limit(300s)
-  tab = open_on_phone(has_touch: true)
+  tab = open_game(screen: :phone)
   for start in ["Banquet", "Start Banquet 2"] {
     press(tab, start)
     for position in 0..6 {
@@ -139,7 +136,7 @@ test "on a touch screen at 390 by 800, each course of Banquets 1 and 2 fits" {
 
 test "at 390 by 800, the news that a save has failed fits too" {
   set_time_limit(120s)
-  tab = open_on_phone(has_touch: each(true, false))
+  tab = open_game(screen: each(Screen.phone, :narrow_window))
   tab.set_storage_full(true)
   aim(tab, recipes[0].chefs_cut)
   serve(tab)

@@ -1,9 +1,9 @@
 // Playing a banquet.
 import test_tabs { BrowserTab, css, wait }
 import ./helpers {
-  aim, captions, closing, courses, current_order, cut_at, expect_fit_on_phone, last_try,
-  open_banquet, open_game, open_on_phone, open_order, perfect_cuts, play_perfectly, press, readings,
-  reload, serve, standing, verdict,
+  Screen, aim, captions, closing, courses, current_order, cut_at, expect_fit_on_phone, last_try,
+  open_banquet, open_game, open_order, perfect_cuts, play_perfectly, press, readings, reload, serve,
+  standing, verdict,
 }
 import ./rules/cut { Cut }
 
@@ -155,8 +155,8 @@ test "the chef's angle limits a course to one heart, through a reload and anothe
 
 test "a banquet fits without scrolling at 390 by 800, and Cut is in view on a short laptop screen" {
   set_time_limit(240s)
-  has_touch = each(true, false)
-  tab = open_on_phone(has_touch)
+  screen = each(Screen.phone, :narrow_window)
+  tab = open_game(screen: screen)
   open_banquet(tab)
   for button in ["Hint", "Set the angle", "Take the help"] {
     press(tab, button)
@@ -171,7 +171,7 @@ test "a banquet fits without scrolling at 390 by 800, and Cut is in view on a sh
   }
 
   // A laptop has a mouse.
-  if has_touch { return }
+  if screen == :phone { return }
   for height in [620, 690, 730] {
     tab.resize(1280, height)
     button = tab.bounding_box("Cut")

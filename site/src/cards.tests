@@ -8,8 +8,8 @@ import ./rules/surprise { surprise }
 import ./rules/pudding { Flavor }
 import ./rules/ticket { Ticket }
 import ./helpers {
-  aim, captions, card_color, current_order, last_try, open_game, open_order, readings, serve,
-  verdict,
+  aim, captions, card_color, current_order, last_try, open_game, open_order, readings, reload,
+  serve, verdict,
 }
 import ./rules/cut { Cut }
 
@@ -114,7 +114,7 @@ test "a surprise has a last try until a reload, and an order with a preview has 
   serve(tab)
   tab.click("Try again")
   expect last_try(tab) == "Nothing · 0% alike at Tilt 0°, Swing 0°, Slide 90 mm"
-  tab.reload()
+  reload(tab)
   tab.click("Chef's surprise, 0 served")
   expect last_try(tab) is none
 }
@@ -145,7 +145,7 @@ test "a heart with a nick in its side earns two hearts, which outlast a reload" 
   serve(tab)
   expect captions(tab)[1] == "Curved · 96% alike"
   expect verdict(tab) == "That passes. Another heart takes 97%."
-  tab.reload()
+  reload(tab)
   expect tab.is_visible("Heart, 2 hearts")
 
   // The open order and the blade are forgotten.

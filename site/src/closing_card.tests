@@ -1,7 +1,7 @@
-import test_tabs { BrowserTab, css, open_blank_tab, wait }
+import test_tabs { BrowserTab, css, wait }
 import ./helpers {
   aim, captions, card_color, closing, courses, cut_at, expect_fit_on_phone, leave_uncut,
-  open_banquet, open_game, open_with, play_perfectly, press, reload, scores, standing, verdict,
+  open_banquet, open_game, play_perfectly, press, reload, scores, standing, verdict,
 }
 import ./rules/course { course }
 
@@ -10,7 +10,7 @@ with test_tabs
 test "six perfect cuts score 24, which is kept, and an older save is left just as it was" {
   set_time_limit(180s)
   older = `{"best":{"Heart":2},"surprises":1}`
-  tab = open_with("pudding", older)
+  tab = open_game(progress: older)
   open_banquet(tab)
   play_perfectly(tab, 0, 6)
   expect closing(tab) == "Banquet 1 scored 24: 18 hearts, plus 6 puddings left."
@@ -101,7 +101,7 @@ const four_played = `
   `
 
 test "every finished banquet's score can be looked up at any time, with the best ones marked" {
-  tab = open_with("banquets", four_played)
+  tab = open_game(banquets: four_played)
   press(tab, "Banquet scores")
   expect scores(tab)
     == ["Banquet 4: Best 16", "Banquet 3: 15", "Banquet 2: 5", "Banquet 1: Best 16"]
@@ -115,7 +115,7 @@ test "there are no scores at first" {
 
 test "a banquet that's finished in one tab can't be cut in another, and the next starts once" {
   set_time_limit(120s)
-  first = open_with("banquets", four_played)
+  first = open_game(banquets: four_played)
   second = open_game()
   for tab in [first, second] { open_banquet(tab) }
   for button in ["Finish", "Leave it"] { press(first, button) }
@@ -135,17 +135,8 @@ test "a banquet that's finished in one tab can't be cut in another, and the next
 test "in each of Banquets 2 to 21, the chef's cuts score 24 from the sliders, on a phone" {
   set_time_limit(300s)
   number = each(2..=21)
-  tab = open_blank_tab()
-  tab.set_reduced_motion(true)
-  tab.add_touch_screen()
-  tab.resize(390, 800)
-  tab.store(
-    :local,
-    "banquets",
-    `{"all":[` + List.filled(number - 1, `{"puddings":0}`).join(",") + "]}",
-  )
-  tab.visit("/")
-  tab.set_frame_rate(4)
+  earlier = `{"all":[` + List.filled(number - 1, `{"puddings":0}`).join(",") + "]}"
+  tab = open_game(screen: :phone, is_motion_reduced: true, banquets: earlier)
   for button in ["Banquet", "Start Banquet {number}"] { press(tab, button) }
   var names = List<Text>()
   for position in [0, 1, 2, 3, 4, 5] {

@@ -1,6 +1,6 @@
 import test_tabs { css, role, wait }
 import ./helpers {
-  open_banquet, open_game, open_with, play_perfectly, press, readings, scores, stage_color, submit,
+  open_banquet, open_game, play_perfectly, press, readings, scores, stage_color, submit,
 }
 
 with test_tabs
@@ -81,7 +81,7 @@ test "the help tells of each thing that a code can do to a banquet" {
   )
 
   on_the_kite = `{"all":[{"course":1,"hearts":[3,0,0,0,0,0],"puddings":` + "{puddings}" + "}]}"
-  tab = open_with("banquets", on_the_kite)
+  tab = open_game(banquets: on_the_kite)
   press(tab, "Banquet scores")
   _ = submit(tab, code)
   expect scores(tab) == ["Banquet 1: Best {score}"]

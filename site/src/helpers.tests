@@ -1,12 +1,34 @@
 // What the page tests share.
-import test_tabs { BrowserTab, TestColor, css, open_blank_tab, open_tab, wait }
+import test_tabs { BrowserTab, TestColor, css, open_blank_tab, wait }
 import ./rules/cut { Cut, Slide, Swing, Tilt }
 
-pub fn open_game() -> BrowserTab {
-  tab = open_tab("/")
+// The last two are 390 by 800 pixels. A phone has a touch screen, and so gets larger controls.
+pub type Screen = laptop | narrow_window | phone
+
+// Tabs in the same browser share its storage, and `progress` and `banquets` are put there first.
+// With reduced motion, a cut's verdict comes at once.
+pub fn open_game(
+  browser: Str = "first",
+  screen: Screen = :laptop,
+  is_motion_reduced: Bool = false,
+  progress: Str? = none,
+  banquets: Str? = none,
+) -> BrowserTab {
+  tab = open_blank_tab(browser: browser)
+  if is_motion_reduced { tab.set_reduced_motion(true) }
+  if screen == :phone { tab.add_touch_screen() }
+  if screen != :laptop { tab.resize(390, 800) }
+  if progress is not none { tab.store(:local, "pudding", progress) }
+  if banquets is not none { tab.store(:local, "banquets", banquets) }
+  tab.visit("/")
   tab.set_frame_rate(4)
   wait(2s)
   tab
+}
+
+pub fn reload(tab: BrowserTab) {
+  tab.reload()
+  tab.set_frame_rate(4)
 }
 
 pub fn aim(tab: BrowserTab, cut: Cut) {
@@ -74,17 +96,6 @@ pub fn open_order(tab: BrowserTab, name: Str) {
 
 pub fn current_order(tab: BrowserTab) -> Text { tab.name_of(css(".order[aria-current]")) }
 
-// A touch screen gets larger buttons and sliders.
-pub fn open_on_phone(has_touch: Bool) -> BrowserTab {
-  tab = open_blank_tab()
-  if has_touch { tab.add_touch_screen() }
-  tab.resize(390, 800)
-  tab.visit("/")
-  tab.set_frame_rate(4)
-  wait(2s)
-  tab
-}
-
 // The pudding was 366 pixels wide before the page was made to fit.
 pub fn expect_fit_on_phone(tab: BrowserTab) {
   page = tab.bounding_box(css(".table"))
@@ -111,11 +122,6 @@ pub fn expect_apart(tab: BrowserTab, selector: Str) {
 pub fn open_banquet(tab: BrowserTab) {
   tab.click("Banquet")
   wait(2s)
-}
-
-pub fn reload(tab: BrowserTab) {
-  tab.reload()
-  tab.set_frame_rate(4)
 }
 
 // The cut is given as tilt, swing and slide.
@@ -164,15 +170,6 @@ pub fn courses(tab: BrowserTab) -> List<Text> {
   List.filled_by(names.size, i => {
     "{names[i]} {tab.count(css(".courses li:nth-child({i + 1}) .earned"))}"
   })
-}
-
-pub fn open_with(key: Str, save: Str) -> BrowserTab {
-  tab = open_blank_tab()
-  tab.store(:local, key, save)
-  tab.visit("/")
-  tab.set_frame_rate(4)
-  wait(2s)
-  tab
 }
 
 pub fn scores(tab: BrowserTab) -> List<Text> {

@@ -85,10 +85,7 @@ test "a win on the menu is saved while the banquet is stopped, and doesn't start
 }
 
 test "banquets that can't be read start over without a notice, and the menu keeps its hearts" {
-  tab = open_game()
-  tab.store(:local, "pudding", `{"best":{"Oval":2}}`, is_heard: false)
-  tab.store(:local, "banquets", `{"all":[{"puddings":13}]}`, is_heard: false)
-  reload(tab)
+  tab = open_game(progress: `{"best":{"Oval":2}}`, banquets: `{"all":[{"puddings":13}]}`)
   open_banquet(tab)
   expect tab.is_visible("Oval, 2 hearts") and tab.count(role(:alert)) == 0
   expect tab.texts(css("h1")) == ["Banquet 1 · Course 1 of 6"]

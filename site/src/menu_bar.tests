@@ -1,8 +1,8 @@
-import test_tabs { css, open_blank_tab, role, wait }
+import test_tabs { css, role, wait }
 import ./rules/menu { recipes }
 import ./rules/surprise { surprise }
 import ./helpers {
-  aim, captions, current_order, cut_at, open_game, open_order, press, readings, serve,
+  aim, captions, current_order, cut_at, open_game, open_order, press, readings, reload, serve,
 }
 import ./rules/cut { Cut }
 
@@ -17,7 +17,7 @@ test "the best try is kept, and a visit starts at the first order that's left" {
   aim(tab, Cut { tilt: 30, slide: 4 })
   serve(tab)
   expect current_order(tab) == "Oval, 2 hearts"
-  tab.reload()
+  reload(tab)
   expect current_order(tab) == "Triangle, 0 hearts" and tab.is_visible("Oval, 2 hearts")
 }
 
@@ -44,9 +44,7 @@ test "two tabs add to each other's hearts" {
 }
 
 test "a save that can't be read starts the evening over" {
-  tab = open_blank_tab()
-  tab.store(:local, "pudding", `{"best":{"Oval":9}}`)
-  tab.visit("/")
+  tab = open_game(progress: `{"best":{"Oval":9}}`)
   expect current_order(tab) == "Oval, 0 hearts"
 }
 

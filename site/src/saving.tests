@@ -1,9 +1,8 @@
 import json { Json }
 import random
-import test_tabs { BrowserTab, css, open_blank_tab, role, wait }
+import test_tabs { BrowserTab, css, role, wait }
 import ./helpers {
-  aim, cut_at, load_into, open_banquet, open_game, open_order, open_with, perfect_cuts, press,
-  reload, serve,
+  aim, cut_at, load_into, open_banquet, open_game, open_order, perfect_cuts, press, reload, serve,
 }
 import ./rules/banquet { Banquets }
 import ./rules/code { Carried }
@@ -54,10 +53,7 @@ test "after each turn in either of two tabs, what's saved is each order's best c
 
     match ending {
       :watch => wait(2s)
-      :reload_early => {
-        tab.reload()
-        tab.set_frame_rate(4)
-      }
+      :reload_early => reload(tab)
       :leave_uncut | :leave_early => open_order(tab, "Triangle")
     }
 
@@ -90,10 +86,7 @@ test "a surprise is saved only once it's passed, and a tab that's behind doesn't
 }
 
 test "when storage is full, the verdict still comes, and earlier hearts are kept" {
-  tab = open_blank_tab()
-  tab.store(:local, "pudding", `{"best":{"Hexagon":2}}`)
-  tab.visit("/")
-  tab.set_frame_rate(4)
+  tab = open_game(progress: `{"best":{"Hexagon":2}}`)
   tab.set_storage_full(true)
   aim(tab, Cut { tilt: 43, slide: 4 })
   serve(tab)
@@ -186,7 +179,7 @@ test "a win in a banquet saves the menu's unsaved hearts, and adds none" {
 
 test "hearts that are won again need no room, unless storage has been cleared since" {
   set_time_limit(120s)
-  tab = open_with("pudding", `{"best":{"Oval":3},"surprises":0}`)
+  tab = open_game(progress: `{"best":{"Oval":3},"surprises":0}`)
   tab.set_storage_full(true)
   win(tab, "Oval")
   expect not has_notice(tab)
@@ -207,15 +200,6 @@ fn hearts_on(position: Int, hearts: Int) -> Save {
   Save { best: Map.of([position], at => (recipes[at].name, hearts)) }
 }
 
-// With reduced motion, a cut's hearts are shown at once.
-fn open_still() -> BrowserTab {
-  tab = open_blank_tab()
-  tab.set_reduced_motion(true)
-  tab.visit("/")
-  tab.set_frame_rate(4)
-  tab
-}
-
 table Step     | weight: F64 {
   win_order    | 4.0
   win_surprise | 1.0
@@ -228,7 +212,7 @@ table Step     | weight: F64 {
 test "whatever two tabs do as storage fills and empties, shown hearts are saved or said not to be" {
   set_time_limit(300s)
   var rng = random.new(each(1..=4))
-  tabs = [open_still(), open_still()]
+  tabs = [open_game(is_motion_reduced: true), open_game(is_motion_reduced: true)]
   var saved = Save {}, is_full = false
 
   // What each tab has earned since it was loaded, and whether a notice has been left undismissed.

@@ -1,6 +1,6 @@
-import test_tabs { BrowserTab, css, open_tab, role, wait }
+import test_tabs { BrowserTab, css, role, wait }
 import ./helpers {
-  closing, courses, cut_at, load_into, open_banquet, open_game, open_order, open_with, perfect_cuts,
+  closing, courses, cut_at, load_into, open_banquet, open_game, open_order, perfect_cuts,
   play_perfectly, press, reload, scores, standing, submit,
 }
 import ./rules/banquet { Banquet, Banquets }
@@ -16,7 +16,7 @@ fn saves(tab: BrowserTab) -> List<Text?> {
 }
 
 test "Copy puts the code that's shown on the clipboard, and saves nothing" {
-  tab = open_with("pudding", `{"best":{"Heart":2},"surprises":1}`)
+  tab = open_game(progress: `{"best":{"Heart":2},"surprises":1}`)
   before = saves(tab)
   press(tab, "Banquet scores")
   expect copy_notice(tab) == ""
@@ -43,14 +43,6 @@ test "a code that's looked at while the halves part has paid for the cut" {
   expect read_code(tab.value("Your code")).banquets.present().puddings == 11
 }
 
-// A browser that shares nothing with the one that `open_game` uses.
-fn open_phone() -> BrowserTab {
-  tab = open_tab("/", browser: "phone")
-  tab.set_frame_rate(4)
-  wait(2s)
-  tab
-}
-
 fn code_in(tab: BrowserTab) -> Text {
   press(tab, "Banquet scores")
   shown = tab.value("Your code")
@@ -69,7 +61,7 @@ test "a code carries the menu's hearts and the surprises, but not the sound" {
   for button in ["Sound", "Banquet scores", "Copy"] { press(laptop, button) }
   copied = laptop.copied() else ""
   expect copied == laptop.value("Your code")
-  phone = open_phone()
+  phone = open_game(browser: "phone")
   expect load_into(phone, copied) == "Loaded 5 new hearts on the menu and 1 new surprise."
   for _ in 0..2 {
     expect phone.is_visible("Oval, 3 hearts") and phone.is_visible("Heart, 2 hearts")
@@ -92,7 +84,7 @@ test "a code includes hearts that couldn't be saved" {
   expect tab.count(role(:alert)) == 1
   code = code_in(tab)
   expect code == "pudding1-3-0-1-288-1925008546"
-  phone = open_phone()
+  phone = open_game(browser: "phone")
   expect load_into(phone, code) == "Loaded 3 new hearts on the menu."
   expect phone.is_visible("Oval, 3 hearts")
 }
@@ -111,7 +103,7 @@ test "a banquet goes to another device and back, and every tab follows" {
   cut_at(laptop, (8, 90, 24))
   expect code_in(laptop) == on_sweetheart
 
-  phone = open_phone()
+  phone = open_game(browser: "phone")
   press(phone, "Banquet scores")
   expect submit(phone, on_sweetheart) == "Loaded 1 finished banquet and Banquet 2 at course 2."
   expect scores(phone) == ["Banquet 1: Best 24"] and phone.value("Your code") == on_sweetheart
@@ -140,7 +132,7 @@ test "a banquet that has just ended leads to its closing card on the other devic
   for button in ["Banquet", "Move on", "Leave it"] { press(laptop, button) }
   play_perfectly(laptop, 1, 6)
   press(laptop, "Close")
-  phone = open_phone()
+  phone = open_game(browser: "phone")
   expect load_into(phone, code_in(laptop)) == "Loaded 1 finished banquet."
   open_banquet(phone)
   expect closing(phone).starts_with("Banquet 1 scored 15:") and courses(phone)[0] == "Crescent 0"
@@ -200,7 +192,7 @@ test "an old code gives back no pudding, lifts no limit and takes no heart away"
   expect saves(tab) == before
 
   // The limit travels too.
-  phone = open_phone()
+  phone = open_game(browser: "phone")
   _ = load_into(phone, code_in(tab))
   open_banquet(phone)
   cut_at(phone, perfect_cuts[0])
@@ -209,7 +201,7 @@ test "an old code gives back no pudding, lifts no limit and takes no heart away"
 
 test "a banquet that's been played differently is kept, and later ones come once it's finished" {
   set_time_limit(120s)
-  tab = open_with("banquets", `{"all":[{"course":5,"puddings":2,"hearts":[1,1,1,1,1,1]}]}`)
+  tab = open_game(banquets: `{"all":[{"course":5,"puddings":2,"hearts":[1,1,1,1,1,1]}]}`)
   expect load_into(tab, on_sweetheart).starts_with("Nothing was loaded. Banquet 1 was played")
   open_banquet(tab)
   expect standing(tab) == "Heart: 2 puddings left · 6 hearts"
@@ -257,16 +249,16 @@ fn open_veteran() -> BrowserTab {
     `{"course":5,"has_left":true,"puddings":` + "{i % 7}," + `"hearts":[` + hearts + "]}"
   })
 
-  tab = open_with("banquets", `{"all":[` + played.join(",") + "]}")
   best = recipes.map(recipe => `"` + recipe.name + `":3`).join(",")
-  tab.store(:local, "pudding", `{"surprises":300,"best":{` + best + "}}")
-  tab
+  open_game(
+    progress: `{"surprises":300,"best":{` + best + "}}",
+    banquets: `{"all":[` + played.join(",") + "]}",
+  )
 }
 
 test "fifty banquets fit in a code, and its dialog fits on a phone" {
   set_time_limit(120s)
-  (laptop, phone) = (open_veteran(), open_phone())
-  phone.resize(390, 800)
+  (laptop, phone) = (open_veteran(), open_game(browser: "phone", screen: :narrow_window))
   long = code_in(laptop)
   expect long.size < 1000
   press(phone, "Banquet scores")
