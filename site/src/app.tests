@@ -1,6 +1,6 @@
 import test_tabs { BrowserTab, css, wait }
 import ./helpers {
-  Screen, aim, current_order, expect_apart, expect_fit_on_phone, open_game, open_order, press,
+  Screen, current_order, cut_at, expect_apart, expect_fit_on_phone, open_game, open_order, press,
   serve, standing, verdict,
 }
 import ./rules/cut { Cut }
@@ -15,8 +15,7 @@ test "the whole evening can be played, from the oval to the answer" {
     expect current_order(tab) == "{recipe.name}, 0 hearts"
 
     // One hexagon is cut a little off center, and loses a heart.
-    aim(tab, recipe.chefs_cut.nudged(slide: if recipe.name == "Hexagon" { 3 } else { 0 }))
-    serve(tab)
+    cut_at(tab, recipe.chefs_cut.nudged(slide: if recipe.name == "Hexagon" { 3 } else { 0 }))
     tab.click(if recipe.name == "Heart" { "Pop the question" } else { "Next order" })
   }
 
@@ -28,8 +27,7 @@ test "the whole evening can be played, from the oval to the answer" {
 
 test "a double click on Next order doesn't cut the next pudding" {
   tab = open_game()
-  aim(tab, recipes[0].chefs_cut)
-  serve(tab)
+  cut_at(tab, recipes[0].chefs_cut)
   tab.double_click("Next order")
   expect current_order(tab) == "Triangle, 0 hearts" and tab.is_enabled("Tilt")
 }
@@ -112,8 +110,7 @@ test "at 390 by 800, every order fits without scrolling, with its hint and its l
     expect_fit_through_a_cut(tab)
   }
 
-  aim(tab, Cut { tilt: 90, swing: -180, slide: -100 })
-  serve(tab)
+  cut_at(tab, Cut { tilt: 90, swing: -180, slide: -100 })
   expect_fit_on_phone(tab)
   tab.click("Try again")
   expect_fit_on_phone(tab)
@@ -138,8 +135,7 @@ test "at 390 by 800, the news that a save has failed fits too" {
   set_time_limit(120s)
   tab = open_game(screen: each(Screen.phone, :narrow_window))
   tab.set_storage_full(true)
-  aim(tab, recipes[0].chefs_cut)
-  serve(tab)
+  cut_at(tab, recipes[0].chefs_cut)
   expect tab.is_visible(css(".unsaved"))
   expect_apart(tab, ".unsaved, .tools, nav, main")
   expect_fit_on_phone(tab)
@@ -152,8 +148,7 @@ test "the ending offers the banquet" {
   set_time_limit(120s)
   tab = open_game()
   open_order(tab, "Heart")
-  aim(tab, recipes[11].chefs_cut)
-  serve(tab)
+  cut_at(tab, recipes[11].chefs_cut)
   for button in ["Pop the question", "To the banquet"] { press(tab, button) }
   expect standing(tab) == "Crescent: 12 puddings left · 0 hearts"
   expect not tab.is_visible("Robin said yes.")

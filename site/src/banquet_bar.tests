@@ -2,8 +2,8 @@
 import test_tabs { BrowserTab, css, wait }
 import ./helpers {
   Screen, aim, captions, closing, courses, current_order, cut_at, expect_fit_on_phone, last_try,
-  open_banquet, open_game, open_order, perfect_cuts, play_perfectly, press, readings, reload, serve,
-  standing, verdict,
+  leave_uncut, open_banquet, open_game, open_order, perfect_cuts, play_perfectly, press, readings,
+  reload, serve, standing, verdict,
 }
 import ./rules/cut { Cut }
 
@@ -26,7 +26,7 @@ test "a reload gives no pudding back, a course keeps its best, and the last pudd
   open_banquet(tab)
   expect standing(tab) == "Honeycomb: 8 puddings left · 6 hearts"
   expect heading(tab) == "Banquet 1 · Course 3 of 6" and last_try(tab) is none
-  cut_at(tab, (55, -45, 16))
+  cut_at(tab, Cut { tilt: 55, swing: -45, slide: 16 })
   press(tab, "Try again")
   tab.type("Slide", "0")
   open_banquet(tab)
@@ -38,12 +38,12 @@ test "a reload gives no pudding back, a course keeps its best, and the last pudd
   }
 
   expect standing(tab) == "Heart: 4 puddings left · 15 hearts"
-  cut_at(tab, (77, 36, -11))
+  cut_at(tab, Cut { tilt: 77, swing: 36, slide: -11 })
   press(tab, "Try again")
-  cut_at(tab, (60, 47, -4))
+  cut_at(tab, Cut { tilt: 60, swing: 47, slide: -4 })
   press(tab, "Try again")
   expect tab.count(css(".speech .earned")) == 2
-  cut_at(tab, (59, 40, -4))
+  cut_at(tab, Cut { tilt: 59, swing: 40, slide: -4 })
   expect standing(tab) == "Heart: 0 puddings left · 17 hearts" and tab.is_visible("Served")
   press(tab, "See the score")
   expect closing(tab) == "Banquet 1 scored 17: 17 hearts, and no puddings left."
@@ -53,7 +53,7 @@ test "a reload gives no pudding back, a course keeps its best, and the last pudd
 test "a winning cut's hearts wait for the halves to part" {
   tab = open_game()
   open_banquet(tab)
-  aim(tab, Cut { tilt: 62, swing: -20, slide: -4 })
+  aim(tab, perfect_cuts[0])
   tab.click("Cut")
   wait(500ms)
   expect standing(tab) == "Crescent: 12 puddings left · 0 hearts"
@@ -98,12 +98,12 @@ test "a touch with the last pudding is shown, and no further cut can be made" {
   tab = open_game()
   open_banquet(tab)
   for _ in 0..11 {
-    cut_at(tab, (8, 90, 24))
+    cut_at(tab, Cut { tilt: 8, swing: 90, slide: 24 })
     press(tab, "Try again")
   }
 
   expect standing(tab) == "Crescent: 1 pudding left · 0 hearts"
-  for button in ["Move on", "Leave it", "Move on", "Leave it"] { press(tab, button) }
+  leave_uncut(tab, 0, 2)
   aim(tab, Cut { tilt: 55, swing: -45, slide: 24 })
   tab.click("Cut")
 

@@ -8,8 +8,8 @@ import ./rules/surprise { surprise }
 import ./rules/pudding { Flavor }
 import ./rules/ticket { Ticket }
 import ./helpers {
-  aim, captions, card_color, current_order, last_try, open_game, open_order, readings, reload,
-  serve, verdict,
+  aim, captions, card_color, current_order, cut_at, last_try, open_game, open_order, readings,
+  reload, serve, verdict,
 }
 import ./rules/cut { Cut }
 
@@ -55,8 +55,7 @@ test "the preview's words follow the blade" {
 
 test "cutting locks the blade, and trying again leaves it where it was" {
   tab = open_game()
-  aim(tab, Cut { tilt: 43, swing: -30, slide: 4 })
-  serve(tab)
+  cut_at(tab, Cut { tilt: 43, swing: -30, slide: 4 })
   expect verdict(tab) == "That's worth all three hearts." and tab.is_disabled("Tilt")
   tab.click("Try again")
   expect tab.is_enabled("Tilt") and readings(tab) == "43°, -30°, 4 mm"
@@ -82,8 +81,7 @@ test "the last try is the slice as it was served, until another is served or ano
   set_time_limit(180s)
   tab = open_game()
   open_order(tab, "Honeycomb")
-  aim(tab, Cut { swing: -45, tilt: 55, slide: 16 })
-  serve(tab)
+  cut_at(tab, Cut { swing: -45, tilt: 55, slide: 16 })
   served = places_with(tab, "#slice", vanilla)
   expect last_try(tab) is none and served.size > 15
   tab.click("Try again")
@@ -110,8 +108,7 @@ test "a surprise has a last try until a reload, and an order with a preview has 
   tab.click("Try again")
   expect last_try(tab) is none and tab.is_visible("Preview")
   tab.click("Chef's surprise, 0 served")
-  aim(tab, Cut { slide: 90 })
-  serve(tab)
+  cut_at(tab, Cut { slide: 90 })
   tab.click("Try again")
   expect last_try(tab) == "Nothing · 0% alike at Tilt 0°, Swing 0°, Slide 90 mm"
   reload(tab)
@@ -122,8 +119,7 @@ test "a surprise has a last try until a reload, and an order with a preview has 
 test "a perfect hexagon through the ring earns nothing" {
   tab = open_game()
   open_order(tab, "Honeycomb")
-  aim(tab, Cut { swing: 45, tilt: 55 })
-  serve(tab)
+  cut_at(tab, Cut { swing: 45, tilt: 55 })
   expect captions(tab) == ["6 sides", "6 sides · 100% alike"]
   expect verdict(tab) == "The blade touched the ring, so the shape doesn't matter."
   expect current_order(tab) == "Honeycomb, 0 hearts" and not tab.is_visible("Next order")
@@ -141,8 +137,7 @@ test "a star that's right to within a hair earns all three hearts" {
 test "a heart with a nick in its side earns two hearts, which outlast a reload" {
   tab = open_game()
   open_order(tab, "Heart")
-  aim(tab, Cut { tilt: 60, swing: 47, slide: -4 })
-  serve(tab)
+  cut_at(tab, Cut { tilt: 60, swing: 47, slide: -4 })
   expect captions(tab)[1] == "Curved · 96% alike"
   expect verdict(tab) == "That passes. Another heart takes 97%."
   reload(tab)
@@ -227,8 +222,7 @@ test "a crescent that's cut from behind is turned to match, and hides the stenci
   set_time_limit(120s)
   tab = open_game()
   open_order(tab, "Crescent")
-  aim(tab, Cut { swing: -170, tilt: 40 })
-  serve(tab)
+  cut_at(tab, Cut { swing: -170, tilt: 40 })
   expect_alike(
     places_with(tab, "#request", peach),
     places_with(tab, "#slice", peach, zoom: 1 / 1.1),
@@ -247,8 +241,7 @@ test "a slice that's the request's mirror image is flipped to match" {
   tab = open_game()
   tab.click("Chef's surprise, 0 served")
   best = surprise(1).recipe.chefs_cut
-  aim(tab, Cut { ..best, swing: -best.swing })
-  serve(tab)
+  cut_at(tab, Cut { ..best, swing: -best.swing })
   expect_alike(places_with(tab, "#request", none), places_with(tab, "#slice", none))
 }
 
@@ -262,8 +255,7 @@ test "a heart's pinhole has one circle around it, on a phone too" {
   set_time_limit(120s)
   tab = open_game()
   open_order(tab, "Heart")
-  aim(tab, Cut { tilt: 70, swing: 72, slide: 7 })
-  serve(tab)
+  cut_at(tab, Cut { tilt: 70, swing: 72, slide: 7 })
   expect captions(tab)[1] == "Curved, 1 hole · 90% alike"
     and current_order(tab) == "Heart, 0 hearts"
   expect verdict(tab) == "It has 1 hole, and should have no holes."
@@ -309,8 +301,7 @@ test "a polygon's corners are dotted" {
 test "a cut through the ring shows it in the face" {
   tab = open_game()
   open_order(tab, "Honeycomb")
-  aim(tab, Cut { slide: 35 })
-  serve(tab)
+  cut_at(tab, Cut { slide: 35 })
   around = List.filled_by(18, i => polar(10.6, 20 * F64(i)))
   expect around.any(at => card_color(tab, "#slice", at.x, at.y) == gold)
 }

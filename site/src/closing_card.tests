@@ -4,6 +4,7 @@ import ./helpers {
   open_banquet, open_game, play_perfectly, press, reload, scores, standing, verdict,
 }
 import ./rules/course { course }
+import ./rules/cut { Cut }
 
 with test_tabs
 
@@ -37,12 +38,12 @@ test "after two banquets are left uncut, Banquet 3 has the courses that players 
   }
 
   for position, (name, cut) in [
-    ("Wishing star", (74, -174, -8)),
-    ("Six corners", (28, -75, 39)),
-    ("Seven corners", (36, 138, -13)),
-    ("Two to share", (52, -124, 16)),
-    ("Round window", (82, -55, -10)),
-    ("New moon", (79, -128, -18)),
+    ("Wishing star", Cut { tilt: 74, swing: -174, slide: -8 }),
+    ("Six corners", Cut { tilt: 28, swing: -75, slide: 39 }),
+    ("Seven corners", Cut { tilt: 36, swing: 138, slide: -13 }),
+    ("Two to share", Cut { tilt: 52, swing: -124, slide: 16 }),
+    ("Round window", Cut { tilt: 82, swing: -55, slide: -10 }),
+    ("New moon", Cut { tilt: 79, swing: -128, slide: -18 }),
   ] {
     expect tab.texts(css(".speech h2")) == [name]
     cut_at(tab, cut)
@@ -82,7 +83,7 @@ test "Alby is delighted by a banquet that wasted one pudding" {
   set_time_limit(180s)
   tab = open_game()
   open_banquet(tab)
-  cut_at(tab, (8, 90, 24))
+  cut_at(tab, Cut { tilt: 8, swing: 90, slide: 24 })
   press(tab, "Try again")
   play_perfectly(tab, 0, 6)
   expect closing(tab).starts_with("Banquet 1 scored 23:")

@@ -1,6 +1,6 @@
 // What the page tests share.
 import test_tabs { BrowserTab, TestColor, css, open_blank_tab, wait }
-import ./rules/cut { Cut, Slide, Swing, Tilt }
+import ./rules/cut { Cut }
 
 // The last two are 390 by 800 pixels. A phone has a touch screen, and so gets larger controls.
 pub type Screen = laptop | narrow_window | phone
@@ -89,6 +89,11 @@ pub fn serve(tab: BrowserTab) {
   wait(4s)
 }
 
+pub fn cut_at(tab: BrowserTab, cut: Cut) {
+  aim(tab, cut)
+  serve(tab)
+}
+
 pub fn open_order(tab: BrowserTab, name: Str) {
   tab.click(css(".order[data-tip='{name}']"))
   wait(2s)
@@ -124,12 +129,6 @@ pub fn open_banquet(tab: BrowserTab) {
   wait(2s)
 }
 
-// The cut is given as tilt, swing and slide.
-pub fn cut_at(tab: BrowserTab, cut: (Tilt, Swing, Slide)) {
-  aim(tab, Cut { tilt: cut.0, swing: cut.1, slide: cut.2 })
-  serve(tab)
-}
-
 pub fn press(tab: BrowserTab, button: Str) {
   tab.click(button)
   wait(1s)
@@ -140,8 +139,14 @@ pub fn standing(tab: BrowserTab) -> Text {
   "{tab.texts(css(".speech h2")).join("")}: {tab.texts(css(".banquet-bar p")).join("")}"
 }
 
-pub const perfect_cuts: List<(Tilt, Swing, Slide)> = [
-  (62, -20, -4), (32, -135, 12), (55, -45, 0), (55, 60, 0), (55, 135, 0), (64, 70, -8),
+// For the courses of Banquet 1.
+pub const perfect_cuts: List<Cut> = [
+  Cut { tilt: 62, swing: -20, slide: -4 },
+  Cut { tilt: 32, swing: -135, slide: 12 },
+  Cut { tilt: 55, swing: -45 },
+  Cut { tilt: 55, swing: 60 },
+  Cut { tilt: 55, swing: 135 },
+  Cut { tilt: 64, swing: 70, slide: -8 },
 ]
 
 // Makes the perfect cut on each of these courses of Banquet 1, and leaves it.

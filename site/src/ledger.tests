@@ -1,9 +1,10 @@
 // A banquet, against reloads and other tabs.
 import test_tabs { css, role, wait }
 import ./helpers {
-  captions, cut_at, open_banquet, open_game, open_order, perfect_cuts, press, readings, reload,
-  serve, standing, verdict,
+  captions, cut_at, leave_uncut, open_banquet, open_game, open_order, perfect_cuts, press, readings,
+  reload, serve, standing, verdict,
 }
+import ./rules/cut { Cut }
 
 with test_tabs
 
@@ -43,8 +44,7 @@ test "a tab that hasn't heard of a move can't cut the old course, and shows no s
 test "a tab on the menu is left alone when another moves on" {
   (first, second) = (open_game(), open_game())
   open_banquet(first)
-  press(first, "Move on")
-  press(first, "Leave it")
+  leave_uncut(first, 0, 1)
   expect second.texts(css(".speech h2")) == ["Oval"]
 }
 
@@ -74,7 +74,7 @@ test "a win on the menu is saved while the banquet is stopped, and doesn't start
   serve(tab)
   tab.set_storage_full(false)
   open_order(tab, "Oval")
-  cut_at(tab, (43, 90, 4))
+  cut_at(tab, Cut { tilt: 43, swing: 90, slide: 4 })
   open_banquet(tab)
   expect verdict(tab) == "The banquet can't go on until it can be saved. Reload to try again."
   reload(tab)

@@ -10,12 +10,10 @@ with test_tabs
 
 test "the best try is kept, and a visit starts at the first order that's left" {
   tab = open_game()
-  aim(tab, Cut { tilt: 35, slide: 4 })
-  serve(tab)
+  cut_at(tab, Cut { tilt: 35, slide: 4 })
   expect current_order(tab) == "Oval, 2 hearts" and tab.count(css("nav .earned")) == 2
   tab.click("Try again")
-  aim(tab, Cut { tilt: 30, slide: 4 })
-  serve(tab)
+  cut_at(tab, Cut { tilt: 30, slide: 4 })
   expect current_order(tab) == "Oval, 2 hearts"
   reload(tab)
   expect current_order(tab) == "Triangle, 0 hearts" and tab.is_visible("Oval, 2 hearts")
@@ -51,15 +49,13 @@ test "a save that can't be read starts the evening over" {
 test "a surprise counts once, however often it's served, and another follows it" {
   tab = open_game()
   tab.click("Chef's surprise, 0 served")
-  aim(tab, surprise(1).recipe.chefs_cut)
-  serve(tab)
+  cut_at(tab, surprise(1).recipe.chefs_cut)
   tab.click("Try again")
   serve(tab)
   expect captions(tab)[1].ends_with("100% alike")
   tab.click("Next order")
   expect current_order(tab) == "Chef's surprise, 1 served"
-  aim(tab, surprise(2).recipe.chefs_cut)
-  serve(tab)
+  cut_at(tab, surprise(2).recipe.chefs_cut)
   expect current_order(tab) == "Chef's surprise, 2 served"
 }
 
@@ -68,10 +64,10 @@ test "the first four surprises are the ones that players know" {
   tab = open_game()
   press(tab, "Chef's surprise, 0 served")
   for (name, cut) in [
-    ("Seven corners", (41, -56, -20)),
-    ("Three corners", (63, -139, -41)),
-    ("Seven corners", (38, 118, 19)),
-    ("Four corners", (77, -13, 42)),
+    ("Seven corners", Cut { tilt: 41, swing: -56, slide: -20 }),
+    ("Three corners", Cut { tilt: 63, swing: -139, slide: -41 }),
+    ("Seven corners", Cut { tilt: 38, swing: 118, slide: 19 }),
+    ("Four corners", Cut { tilt: 77, swing: -13, slide: 42 }),
   ] {
     expect tab.texts(css(".speech h2")) == [name]
     cut_at(tab, cut)

@@ -75,21 +75,18 @@ test "a surprise is saved only once it's passed, and a tab that's behind doesn't
   expect save_in(ahead) == Save {}
   ahead.click("Try again")
   for number in [1, 2] {
-    aim(ahead, surprise(number).recipe.chefs_cut)
-    serve(ahead)
+    cut_at(ahead, surprise(number).recipe.chefs_cut)
     ahead.click("Next order")
   }
 
-  aim(behind, surprise(1).recipe.chefs_cut)
-  serve(behind)
+  cut_at(behind, surprise(1).recipe.chefs_cut)
   expect behind.is_visible("Next order") and save_in(behind) == Save { surprises: 2 }
 }
 
 test "when storage is full, the verdict still comes, and earlier hearts are kept" {
   tab = open_game(progress: `{"best":{"Hexagon":2}}`)
   tab.set_storage_full(true)
-  aim(tab, Cut { tilt: 43, slide: 4 })
-  serve(tab)
+  cut_at(tab, Cut { tilt: 43, slide: 4 })
   expect tab.is_visible("Next order") and tab.is_visible("Hexagon, 2 hearts")
   expect save_in(tab).best.keys() == ["Hexagon"]
 }
@@ -109,10 +106,10 @@ fn has_notice(tab: BrowserTab) -> Bool { tab.count(role(:alert), showing: "could
 fn win(tab: BrowserTab, name: Str) {
   open_order(tab, name)
   cut_at(tab, match name {
-    "Oval" => (43, 90, 4)
-    "Triangle" => (55, 45, 40)
-    "Hexagon" => (55, 45, 0)
-    "Star" => (50, 110, 0)
+    "Oval" => Cut { tilt: 43, swing: 90, slide: 4 }
+    "Triangle" => Cut { tilt: 55, swing: 45, slide: 40 }
+    "Hexagon" => Cut { tilt: 55, swing: 45 }
+    "Star" => Cut { tilt: 50, swing: 110 }
     else => panic("no cut is listed for it")
   })
 }
@@ -140,7 +137,7 @@ test "each win that can't be saved says so, and a Load saves them once there's r
   first = open_game()
   first.set_storage_full(true)
   press(first, "Chef's surprise, 0 served")
-  cut_at(first, (41, -56, -20))
+  cut_at(first, Cut { tilt: 41, swing: -56, slide: -20 })
   first.click("Dismiss")
   expect not has_notice(first)
   win(first, "Hexagon")

@@ -1,6 +1,7 @@
 import test_tabs { BrowserTab, css, wait }
 import ./helpers {
-  aim, drag_on_stage, open_game, open_order, point_at_stage, readings, serve, stage_color, verdict,
+  aim, cut_at, drag_on_stage, open_game, open_order, point_at_stage, readings, serve, stage_color,
+  verdict,
 }
 import ./rules/cut { Cut }
 import ./rules/space { polar }
@@ -33,8 +34,7 @@ test "the blade is drawn where the sliders put it" {
 // A level cut at -45 is in the strawberry layer. Between the two plates, the stage is empty.
 test "the halves part, and each shows the face" {
   tab = open_game()
-  aim(tab, Cut { slide: -45 })
-  serve(tab)
+  cut_at(tab, Cut { slide: -45 })
   for x in [-75.0, 75.0] {
     color = stage_color(tab, x, 0)
     expect (color.r, color.g, color.b) == (255, 132, 160)
@@ -55,8 +55,7 @@ test "a blade that meets nothing but a hollow leaves the pudding whole" {
     ("Locket", Cut { swing: -75, tilt: 4, slide: 69 }),
   ] {
     open_order(tab, name)
-    aim(tab, cut)
-    serve(tab)
+    cut_at(tab, cut)
     expect verdict(tab) == "The blade misses the pudding."
     expect stage_color(tab, -135, 0).a == 0 and stage_color(tab, 135, 0).a == 0
   }
@@ -151,8 +150,7 @@ test "a second finger can't take over a drag, and an interrupted one lets go" {
 test "the two faces are mirror images, with the crescent upright in each" {
   tab = open_game()
   open_order(tab, "Crescent")
-  aim(tab, Cut { swing: -170, tilt: 40 })
-  serve(tab)
+  cut_at(tab, Cut { swing: -170, tilt: 40 })
   var fruits = List<Text>()
   for x in -140..=140 by 3 {
     color = stage_color(tab, F64(x), 0)
@@ -183,8 +181,7 @@ test "the ring is drawn where it is, even behind the blade" {
 test "a cut through the very middle of the ring leaves it in just one half" {
   tab = open_game()
   open_order(tab, "Honeycomb")
-  aim(tab, Cut { slide: 16 })
-  serve(tab)
+  cut_at(tab, Cut { slide: 16 })
   colors = [stage_color(tab, -66, -8), stage_color(tab, 89, -11.5)]
   expect colors.count(color => color.b > color.r) == 1
 }
@@ -193,8 +190,7 @@ test "a cut through the very middle of the ring leaves it in just one half" {
 test "a tier that's lifted off has its own face, and not the face of the tier below" {
   tab = open_game()
   open_order(tab, "Crescent")
-  aim(tab, Cut { slide: 36 })
-  serve(tab)
+  cut_at(tab, Cut { slide: 36 })
   colors = [(-60.0, 0.0), (75.0, 0.0), (75.0, 47.0)].map(((x, y)) => {
     color = stage_color(tab, x, y)
     (color.r, color.g, color.b)

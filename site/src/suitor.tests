@@ -1,5 +1,5 @@
 import test_tabs { BrowserTab, css, role }
-import ./helpers { aim, captions, current_order, cut_at, open_game, open_order, readings, serve }
+import ./helpers { aim, captions, current_order, cut_at, open_game, open_order, readings }
 import ./rules/cut { Cut }
 
 with test_tabs
@@ -10,13 +10,11 @@ test "Alby is aghast at a struck ring, and delighted by a good slice" {
   tab = open_game()
   open_order(tab, "Honeycomb")
   expect tab.is_visible(role(:img, "Alby, looking nervous"))
-  aim(tab, Cut { swing: 45, tilt: 55 })
-  serve(tab)
+  cut_at(tab, Cut { swing: 45, tilt: 55 })
   expect tab.is_visible(role(:img, "Alby, looking aghast"))
     and speech(tab).starts_with("Was that a clink?")
   tab.click("Try again")
-  aim(tab, Cut { swing: -45, tilt: 55, slide: 3 })
-  serve(tab)
+  cut_at(tab, Cut { swing: -45, tilt: 55, slide: 3 })
   expect tab.is_visible(role(:img, "Alby, looking delighted"))
     and tab.count(css(".speech .earned")) == 2
 }
@@ -48,8 +46,7 @@ test "Alby speaks of holes when a slice has too many or too few, and not for its
     ("Locket", Cut { tilt: 90, swing: 45 }, "That's a different thing altogether."),
   ] {
     open_order(tab, name)
-    aim(tab, cut)
-    serve(tab)
+    cut_at(tab, cut)
     expect speech(tab).starts_with(words)
   }
 }
@@ -57,10 +54,10 @@ test "Alby speaks of holes when a slice has too many or too few, and not for its
 test "Alby minds a perfect shape that's too small, and a polygon with the wrong sides" {
   tab = open_game()
   open_order(tab, "Triangle")
-  cut_at(tab, (55, 45, 80))
+  cut_at(tab, Cut { tilt: 55, swing: 45, slide: 80 })
   expect captions(tab)[1] == "3 sides · 100% alike" and current_order(tab) == "Triangle, 0 hearts"
   expect speech(tab) == "Robin will think that I'm stingy. A little more?"
   open_order(tab, "Hexagon")
-  cut_at(tab, (0, 0, 0))
+  cut_at(tab, Cut {})
   expect speech(tab) == "Robin will count the sides. Robin always counts."
 }

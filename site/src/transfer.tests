@@ -1,10 +1,11 @@
 import test_tabs { BrowserTab, css, role, wait }
 import ./helpers {
-  closing, courses, cut_at, load_into, open_banquet, open_game, open_order, perfect_cuts,
-  play_perfectly, press, reload, scores, standing, submit,
+  closing, courses, cut_at, leave_uncut, load_into, open_banquet, open_game, open_order,
+  perfect_cuts, play_perfectly, press, reload, scores, standing, submit,
 }
 import ./rules/banquet { Banquet, Banquets }
 import ./rules/code { Carried, read_code }
+import ./rules/cut { Cut }
 import ./rules/menu { recipes }
 
 with test_tabs
@@ -53,11 +54,11 @@ fn code_in(tab: BrowserTab) -> Text {
 test "a code carries the menu's hearts and the surprises, but not the sound" {
   set_time_limit(180s)
   laptop = open_game()
-  cut_at(laptop, (43, 90, 4))
+  cut_at(laptop, Cut { tilt: 43, swing: 90, slide: 4 })
   open_order(laptop, "Heart")
-  cut_at(laptop, (60, 47, -4))
+  cut_at(laptop, Cut { tilt: 60, swing: 47, slide: -4 })
   press(laptop, "Chef's surprise, 0 served")
-  cut_at(laptop, (41, -56, -20))
+  cut_at(laptop, Cut { tilt: 41, swing: -56, slide: -20 })
   for button in ["Sound", "Banquet scores", "Copy"] { press(laptop, button) }
   copied = laptop.copied() else ""
   expect copied == laptop.value("Your code")
@@ -77,10 +78,10 @@ test "a code includes hearts that couldn't be saved" {
   set_time_limit(120s)
   tab = open_game()
   tab.set_storage_full(true)
-  cut_at(tab, (8, 90, 24))
+  cut_at(tab, Cut { tilt: 8, swing: 90, slide: 24 })
   expect tab.count(role(:alert)) == 0
   press(tab, "Try again")
-  cut_at(tab, (43, 90, 4))
+  cut_at(tab, Cut { tilt: 43, swing: 90, slide: 4 })
   expect tab.count(role(:alert)) == 1
   code = code_in(tab)
   expect code == "pudding1-3-0-1-288-1925008546"
@@ -98,9 +99,9 @@ test "a banquet goes to another device and back, and every tab follows" {
   open_banquet(laptop)
   play_perfectly(laptop, 0, 6)
   press(laptop, "Start Banquet 2")
-  cut_at(laptop, (80, 49, 9))
+  cut_at(laptop, Cut { tilt: 80, swing: 49, slide: 9 })
   press(laptop, "Move on")
-  cut_at(laptop, (8, 90, 24))
+  cut_at(laptop, Cut { tilt: 8, swing: 90, slide: 24 })
   expect code_in(laptop) == on_sweetheart
 
   phone = open_game(browser: "phone")
@@ -113,7 +114,7 @@ test "a banquet goes to another device and back, and every tab follows" {
   expect standing(phone) == "Sweetheart: 9 puddings left · 3 hearts"
   expect phone.count(css("nav .earned")) == 0
 
-  cut_at(phone, (54, -174, 13))
+  cut_at(phone, Cut { tilt: 54, swing: -174, slide: 13 })
   press(phone, "Move on")
   second = open_game()
   open_banquet(second)
@@ -129,7 +130,8 @@ test "a banquet goes to another device and back, and every tab follows" {
 test "a banquet that has just ended leads to its closing card on the other device" {
   set_time_limit(180s)
   laptop = open_game()
-  for button in ["Banquet", "Move on", "Leave it"] { press(laptop, button) }
+  open_banquet(laptop)
+  leave_uncut(laptop, 0, 1)
   play_perfectly(laptop, 1, 6)
   press(laptop, "Close")
   phone = open_game(browser: "phone")
@@ -178,12 +180,12 @@ test "an old code gives back no pudding, lifts no limit and takes no heart away"
   tab = open_game()
   open_banquet(tab)
   var codes: List<Text> = [code_in(tab)]
-  cut_at(tab, (8, 90, 24))
+  cut_at(tab, Cut { tilt: 8, swing: 90, slide: 24 })
   press(tab, "Try again")
   codes.push(code_in(tab))
   for button in ["Hint", "Set the angle", "Take the help"] { press(tab, button) }
   open_order(tab, "Oval")
-  cut_at(tab, (43, 90, 4))
+  cut_at(tab, Cut { tilt: 43, swing: 90, slide: 4 })
   before = saves(tab)
   for earlier in codes {
     expect load_into(tab, earlier) == "There was nothing new in that code."
@@ -293,7 +295,7 @@ test "a huge code that's been made up is loaded or refused, and the game goes on
   reload(tab)
   expect tab.is_visible("Chef's surprise, 4294967295 served") and tab.is_enabled("Tilt")
   for button in ["Banquet", "Start Banquet 40001"] { press(tab, button) }
-  cut_at(tab, (0, 0, 100))
+  cut_at(tab, Cut { slide: 100 })
   expect standing(tab).ends_with("11 puddings left · 0 hearts")
 }
 
