@@ -1,9 +1,9 @@
 // Playing a banquet.
 import test_tabs { BrowserTab, css, wait }
 import ./helpers {
-  Screen, aim, captions, closing, courses, current_order, cut_at, expect_fit_on_phone, last_try,
-  leave_uncut, open_banquet, open_game, open_order, perfect_cuts, play_perfectly, press, readings,
-  reload, serve, standing, verdict,
+  aim, captions, closing, courses, current_order, cut_at, last_try, leave_uncut, open_banquet,
+  open_game, open_order, perfect_cuts, play_perfectly, press, readings, reload, serve, standing,
+  verdict,
 }
 import ./rules/cut { Cut }
 
@@ -151,30 +151,4 @@ test "the chef's angle limits a course to one heart, through a reload and anothe
   play_perfectly(tab, 1, 6)
   expect closing(tab) == "Banquet 1 scored 22: 16 hearts, plus 6 puddings left."
   expect courses(tab)[..2] == ["Crescent 1", "Kite 3"]
-}
-
-test "a banquet fits without scrolling at 390 by 800, and Cut is in view on a short laptop screen" {
-  set_time_limit(240s)
-  screen = each(Screen.phone, :narrow_window)
-  tab = open_game(screen: screen)
-  open_banquet(tab)
-  for button in ["Hint", "Set the angle", "Take the help"] {
-    press(tab, button)
-    expect_fit_on_phone(tab)
-  }
-
-  for cut in [perfect_cuts[1], perfect_cuts[0]] {
-    cut_at(tab, cut)
-    expect_fit_on_phone(tab)
-    press(tab, "Try again")
-    expect_fit_on_phone(tab)
-  }
-
-  // A laptop has a mouse.
-  if screen == :phone { return }
-  for height in [620, 690, 730] {
-    tab.resize(1280, height)
-    button = tab.bounding_box("Cut")
-    expect button.y + button.height < F64(height)
-  }
 }

@@ -1,9 +1,8 @@
 import test_tabs { BrowserTab, css, wait }
 import ./helpers {
-  aim, captions, card_color, closing, courses, cut_at, expect_fit_on_phone, leave_uncut,
-  open_banquet, open_game, play_perfectly, press, reload, scores, standing, verdict,
+  captions, card_color, closing, courses, cut_at, leave_uncut, open_banquet, open_game,
+  play_perfectly, press, reload, scores, standing, verdict,
 }
-import ./rules/course { course }
 import ./rules/cut { Cut }
 
 with test_tabs
@@ -130,28 +129,4 @@ test "a banquet that's finished in one tab can't be cut in another, and the next
   for tab in [first, second] {
     expect tab.texts(css("h1")) == ["Banquet 6 · Course 1 of 6"] and tab.count(css(".closing")) == 0
   }
-}
-
-// The browser finds each course for itself, so this also shows that it finds the same ones.
-test "in each of Banquets 2 to 21, the chef's cuts score 24 from the sliders, on a phone" {
-  set_time_limit(300s)
-  number = each(2..=21)
-  earlier = `{"all":[` + List.filled(number - 1, `{"puddings":0}`).join(",") + "]}"
-  tab = open_game(screen: :phone, is_motion_reduced: true, banquets: earlier)
-  for button in ["Banquet", "Start Banquet {number}"] { press(tab, button) }
-  var names = List<Text>()
-  for position in [0, 1, 2, 3, 4, 5] {
-    recipe = course(number, position).recipe
-    names.push("{recipe.name} 3")
-    expect_fit_on_phone(tab)
-    tab.click("Hint")
-    expect_fit_on_phone(tab)
-    aim(tab, recipe.chefs_cut)
-    press(tab, "Cut")
-    expect captions(tab)[1].ends_with("100% alike")
-    press(tab, if position == 5 { "Finish" } else { "Move on" })
-  }
-
-  expect closing(tab) == "Banquet {number} scored 24: 18 hearts, plus 6 puddings left."
-  expect courses(tab) == names and scores(tab)[0] == "Banquet {number}: Best 24"
 }

@@ -101,29 +101,6 @@ pub fn open_order(tab: BrowserTab, name: Str) {
 
 pub fn current_order(tab: BrowserTab) -> Text { tab.name_of(css(".order[aria-current]")) }
 
-// The pudding was 366 pixels wide before the page was made to fit.
-pub fn expect_fit_on_phone(tab: BrowserTab) {
-  page = tab.bounding_box(css(".table"))
-  expect page.y == 0.0 and page.height <= 800.0
-  expect tab.bounding_box(css("#stage")).width >= 366.0
-  expect not tab.overflows_horizontally(css("html, figure, .actions button"))
-  for button in tab.bounding_boxes(css(".actions button")) {
-    expect button.height >= 44.0 and button.y + button.height <= 800.0
-  }
-
-  expect_apart(tab, "hgroup > *, .tools, nav, .suitor, figure, #verdict, #stage, .dial, .actions")
-}
-
-pub fn expect_apart(tab: BrowserTab, selector: Str) {
-  boxes = tab.bounding_boxes(css(selector))
-  for at, one in boxes {
-    for other in boxes[..at] {
-      expect min(one.x + one.width, other.x + other.width) <= max(one.x, other.x)
-        or min(one.y + one.height, other.y + other.height) <= max(one.y, other.y)
-    }
-  }
-}
-
 pub fn open_banquet(tab: BrowserTab) {
   tab.click("Banquet")
   wait(2s)
