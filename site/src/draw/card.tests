@@ -1,16 +1,10 @@
 import ../rules/cut { Cut }
-import ../rules/menu { recipes }
+import ../rules/helpers { order_named, order_of }
 import ../rules/order { Recipe }
 import ../rules/pudding { Pudding }
 import ../rules/solid { ball }
 import ../rules/space { point }
-import ../rules/ticket { Ticket }
 import ../rules/words { explain }
-
-fn order_named(name: Str) -> Order {
-  position = recipes.find_where(recipe => recipe.name == name) else panic("it's on the menu")
-  Ticket.menu(position).order()
-}
 
 // A slice's holes, and the circles that it gets.
 fn circled(name: Str, cut: Cut) -> (Int, Int) {
@@ -59,7 +53,7 @@ test "nor when there are too few of them" {
   recipe = order_named("Locket").recipe
   hollows = [ball(point(-20, 0, 0), 9), ball(point(20, 0, 0), 5)]
   pudding = Pudding { ..recipe.pudding, hollows }
-  order = Order.of(Recipe { ..recipe, pudding, chefs_cut: Cut {} }) else panic("it has no ring")
+  order = order_of(Recipe { ..recipe, pudding, chefs_cut: Cut {} })
   slice = order.slice(Cut { slide: 7 })
   expect explain(order, slice) == "It has 1 hole, and should have 2 holes."
   expect hole_circles(order, slice).is_empty()

@@ -1,4 +1,5 @@
 import ../rules/cut { Cut }
+import ../rules/helpers { flavor_at }
 import ../rules/menu { recipes }
 import ../rules/model { flavor_in }
 import ../rules/space { point, spot }
@@ -27,7 +28,7 @@ fn expect_own_faces(position: Int, cut: Cut) {
         behind = frame.place(at) - section.wall.normal * 1e-6
         flavor = flavor_in(pudding, behind)
         if nearby.all(step => flavor_in(pudding, behind + step) == flavor) {
-          expect section.face.flavor_at(at) == flavor
+          expect flavor_at(section.face, at) == flavor
         }
       }
     }

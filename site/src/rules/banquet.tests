@@ -1,14 +1,8 @@
 import json
 import ./cut { Cut }
+import ./helpers { served }
 import ./menu { recipes }
 import ./progress { Progress }
-
-fn served(ticket: Ticket, cut: Cut) -> Round {
-  var round = Round(ticket)
-  round.aim(cut)
-  round.serve()
-  round
-}
 
 fn make_cut(edit banquets: Banquets, cut: Cut) {
   is_allowed = banquets.charge(served(banquets.ticket(), cut))

@@ -1,8 +1,9 @@
 // The counts that a slice is judged by, against the model's.
 import ./counts_model { Counts, true_counts }
 import ./cut { Cut }
+import ./helpers { order_named, order_of }
 import ./menu { recipes }
-import ./order { Order, Recipe }
+import ./order { Recipe }
 import ./pudding { Layer, Pudding }
 import ./shape { outline }
 import ./solid { area_of, ball, box }
@@ -87,7 +88,7 @@ test "so does a surprise's request, and any cut through it" (number: u16, cut: C
 test "a cut is a miss just when the model finds no pudding on the blade" (aim: Cut) {
   set_time_limit(120s)
   for recipe in recipes {
-    order = Order.of(recipe) else panic("the menu's orders are safe")
+    order = order_of(recipe)
     for step in [i16(-1), 1] {
       var cut = Cut { ..aim, slide: -100 * step }
       while order.slice(cut).is_miss() { cut = cut.nudged(slide: step) }
@@ -161,7 +162,7 @@ fn grazing_cuts(pudding: Pudding) -> Set<Cut> {
   cuts
 }
 
-test "so does every cut that grazes a corner of a block" {
+test "every cut that grazes a corner of a block has the model's counts and area" {
   set_time_limit(180s)
   recipe = recipes[each(0..recipes.size)]
   cuts = grazing_cuts(recipe.pudding)
@@ -170,7 +171,7 @@ test "so does every cut that grazes a corner of a block" {
 }
 
 fn counted(name: Str, cut: Cut) -> (Int, Int) {
-  recipe = recipes.first_where(recipe => recipe.name == name) else panic("it's on the menu")
+  recipe = order_named(name).recipe
   shape = outline(recipe.pudding.face(cut.wall()), recipe.subject)
   (shape.pieces(), shape.holes())
 }

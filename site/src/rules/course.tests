@@ -1,7 +1,6 @@
 import ./counts_model { Counts, true_counts }
-import ./model { flavor_in, holds }
+import ./helpers { expect_ring_in_jelly }
 import ./round { opening_cut }
-import ./space { point }
 
 fn orders_of(banquet: Int) -> List<Order> {
   [0, 1, 2, 3, 4, 5].map(position => course(banquet, position))
@@ -35,21 +34,6 @@ fn expect_fair(order: Order) {
 
   for cut in recipes.map(recipe => recipe.chefs_cut) + [opening_cut] {
     expect order.slice(cut).verdict.hearts() == 0
-  }
-}
-
-fn expect_ring_in_jelly(recipe: Recipe) {
-  ring = recipe.ring else panic("a course always has a ring")
-  for hoop in [ring.band, ring.stone] {
-    thickness = F64(hoop.thickness)
-    for middle in hoop.frame().circle(F64(hoop.radius), 24) {
-      for step in [point(thickness, 0, 0), point(0, thickness, 0), point(0, 0, thickness)] {
-        for place in [middle + step, middle - step] {
-          expect flavor_in(recipe.pudding, place) is not none
-          expect not recipe.pudding.fillings.any(filling => holds(filling.solid, place))
-        }
-      }
-    }
   }
 }
 

@@ -1,4 +1,5 @@
 import ./cut { Cut }
+import ./helpers { order_named, order_of }
 import ./likeness_model { true_likeness }
 import ./menu { recipes }
 import ./order { Order }
@@ -72,11 +73,6 @@ test "an outline with no area is like nothing" {
   expect best_fit(stub, polygon(letter_l)).likeness == 0
 }
 
-fn menu_order(name: Str) -> Order {
-  recipe = recipes.first_where(recipe => recipe.name == name) else panic("it's on the menu")
-  Order.of(recipe) else panic("it's safe")
-}
-
 test "the model agrees with likenesses that were worked out elsewhere" {
   for (name, cut, known) in [
     ("Star", Cut { tilt: 50, swing: 111 }, 99.98),
@@ -86,7 +82,7 @@ test "the model agrees with likenesses that were worked out elsewhere" {
     ("Snowflake", Cut { tilt: 55, swing: 137 }, 98.2),
     ("Triangle", Cut { tilt: 51, swing: 46, slide: 42 }, 93.1),
   ] {
-    order = menu_order(name)
+    order = order_named(name)
     expect true_likeness(order.slice(cut).shape, order.request, 0.01).is_near(known, 0.05)
   }
 }
@@ -111,7 +107,7 @@ fn Miss.cut_for(self, order: Order) -> Cut {
 test "on every order, a near miss is within a point of its true likeness" (miss: Miss) {
   set_time_limit(120s)
   for recipe in recipes {
-    order = menu_order(recipe.name)
+    order = order_of(recipe)
     expect_true_likeness(order, miss.cut_for(order))
   }
 }
@@ -119,13 +115,13 @@ test "on every order, a near miss is within a point of its true likeness" (miss:
 test "on every order, any cut is within a point of its true likeness" (cut: Cut) {
   set_time_limit(120s)
   for recipe in recipes {
-    expect_true_likeness(menu_order(recipe.name), Cut { ..cut, slide: cut.slide / 2 })
+    expect_true_likeness(order_of(recipe), Cut { ..cut, slide: cut.slide / 2 })
   }
 }
 
 test "a locket whose window is nearly round is within a point of its true likeness" {
   set_time_limit(120s)
-  order = menu_order("Locket")
+  order = order_named("Locket")
   for swing in -45..=-39 {
     for tilt in 40..=46 { expect_true_likeness(order, Cut { swing, tilt }) }
   }
@@ -149,7 +145,7 @@ fn Pose.place(self, shape: Shape) -> Shape {
 
 test "each request is 100% like itself, whatever its size and whichever way it lies" (pose: Pose) {
   for recipe in recipes {
-    request = menu_order(recipe.name).request
+    request = order_of(recipe).request
     expect best_fit(pose.place(request), request).likeness == 100
   }
 }

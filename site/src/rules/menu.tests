@@ -1,14 +1,11 @@
-import ./model { flavor_in, holds, is_steady }
-import ./order { Order }
-import ./ring { Hoop }
+import ./helpers { expect_ring_in_jelly, flavor_at, order_of }
+import ./model { flavor_in, is_steady }
 import ./shape { Shape, Subject, outline }
 import ./solid { Edge }
-import ./space { Point, Spot }
+import ./space { Spot }
 import ./verdict { Verdict }
 
 type Number = Int where 0 <= it < 12
-
-fn order_of(recipe: Recipe) -> Order { Order.of(recipe) else panic("{recipe.name} isn't safe") }
 
 test "each request is the shape that the suitor says it is" {
   counts = recipes.map(recipe => {
@@ -58,21 +55,9 @@ test "the chef's cut earns three hearts, and one that's two steps off still pass
   }
 }
 
-fn surface_of(hoop: Hoop) -> List<Point> {
-  thickness = F64(hoop.thickness)
-  hoop.frame().circle(F64(hoop.radius), 24).flat_map(middle => {
-    steps = [point(thickness, 0, 0), point(0, thickness, 0), point(0, 0, thickness)]
-    steps.flat_map(step => [middle + step, middle - step])
-  })
-}
-
 test "each ring is suspended in jelly, clear of the fruit" {
   for recipe in recipes {
-    ring = recipe.ring else continue
-    for place in surface_of(ring.band) + surface_of(ring.stone) {
-      expect flavor_in(recipe.pudding, place) is not none
-      expect not recipe.pudding.fillings.any(filling => holds(filling.solid, place))
-    }
+    if recipe.ring is not none { expect_ring_in_jelly(recipe) }
   }
 }
 
@@ -105,7 +90,7 @@ fn expect_true_section(recipe: Recipe, cut: Cut) {
       at = spot(F64(x) + 0.31, F64(y) + 0.17)
       if not is_steady(recipe.pudding, frame.place(at), 0.06) { continue }
       flavor = flavor_in(recipe.pudding, frame.place(at))
-      expect slice.face.flavor_at(at) == flavor
+      expect flavor_at(slice.face, at) == flavor
       is_wanted = flavor is some(it) and [Subject.whole_face, :only(it)].has(recipe.subject)
       expect windings(edges, at) == if is_wanted { 1 } else { 0 }
     }

@@ -1,3 +1,4 @@
+import ./helpers { order_of }
 import ./pudding { Layer }
 import ./ring { Axis, Place }
 import ./solid { ball, box }
@@ -13,9 +14,7 @@ const square = Recipe {
   chefs_cut: Cut { slide: 40 },
 }
 
-fn verdict_on(cut: Cut, recipe: Recipe = square) -> Verdict {
-  (Order.of(recipe) else panic("the chef's cut is safe")).slice(cut).verdict
-}
+fn verdict_on(cut: Cut, recipe: Recipe = square) -> Verdict { order_of(recipe).slice(cut).verdict }
 
 test "there's no order whose own cut touches the ring" {
   expect Order.of(Recipe { ..square, chefs_cut: Cut { slide: 26 } }) is none
@@ -38,7 +37,7 @@ test "a stretched square earns fewer hearts" {
 }
 
 test "a near-perfect square fails if one corner is nicked" {
-  order = Order.of(square) else panic("the chef's cut is safe")
+  order = order_of(square)
   slice = order.slice(Cut { swing: 45, tilt: 5, slide: 44 })
   expect slice.fit.likeness >= 97 and slice.found.sides == 5
   expect slice.verdict == :wrong_sides

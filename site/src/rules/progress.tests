@@ -1,13 +1,7 @@
 import json
 import ./cut { Cut }
+import ./helpers { served }
 import ./surprise { surprise }
-
-fn served(ticket: Ticket, cut: Cut) -> Round {
-  var round = Round(ticket)
-  round.aim(cut)
-  round.serve()
-  round
-}
 
 test "a save from before rounds had tickets is read, and written back the same" {
   text = `{"best":{"Oval":2,"Hexagon":3},"surprises":4}`

@@ -77,5 +77,3 @@ fn Patch.covers(self, at: Spot) -> Bool {
 
 // The position of the patch that shows at this spot.
 pub fn Face.patch_at(self, at: Spot) -> Int? { @patches.find_last_where(patch => patch.covers(at)) }
-
-pub fn Face.flavor_at(self, at: Spot) -> Flavor? { @patches[try @patch_at(at)].flavor }

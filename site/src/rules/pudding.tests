@@ -1,4 +1,5 @@
 import ./cut { Cut }
+import ./helpers { flavor_at }
 import ./model { flavor_in, is_steady }
 import ./solid { ball, box, cone }
 import ./space { spot }
@@ -12,15 +13,15 @@ const trifle = Pudding {
 
 test "an upright cut shows the layers, the fruit and the hole" {
   face = trifle.face(Cut { tilt: 90 }.wall())
-  expect face.flavor_at(spot(25, -21)) == Flavor.chocolate
-  expect face.flavor_at(spot(25, -19)) == Flavor.vanilla
-  expect face.flavor_at(spot(25, 20)) == Flavor.cherry
-  expect face.flavor_at(spot(-20, 0)) is none
-  expect face.flavor_at(spot(51, 0)) is none
+  expect flavor_at(face, spot(25, -21)) == Flavor.chocolate
+  expect flavor_at(face, spot(25, -19)) == Flavor.vanilla
+  expect flavor_at(face, spot(25, 20)) == Flavor.cherry
+  expect flavor_at(face, spot(-20, 0)) is none
+  expect flavor_at(face, spot(51, 0)) is none
 }
 
 test "a cut between two layers shows the lower one" {
-  expect trifle.face(Cut { slide: -20 }.wall()).flavor_at(spot(30, 30)) == Flavor.chocolate
+  expect flavor_at(trifle.face(Cut { slide: -20 }.wall()), spot(30, 30)) == Flavor.chocolate
 }
 
 test "a blade that skims the top exposes nothing" {
@@ -35,7 +36,7 @@ test "every spot of a face has the flavor that the pudding has there" (cut: Cut)
     for y in -90..=90 by 9 {
       at = spot(F64(x), F64(y))
       if is_steady(trifle, frame.place(at), 0.05) {
-        expect face.flavor_at(at) == flavor_in(trifle, frame.place(at))
+        expect flavor_at(face, at) == flavor_in(trifle, frame.place(at))
       }
     }
   }

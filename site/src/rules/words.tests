@@ -1,10 +1,5 @@
 import ./cut { Cut }
-import ./menu { recipes }
-
-fn order_named(name: Str) -> Order {
-  recipe = recipes.first_where(recipe => recipe.name == name) else panic("it's on the menu")
-  Order.of(recipe) else panic("it's safe")
-}
+import ./helpers { order_named }
 
 fn said(name: Str, cut: Cut) -> Text {
   order = order_named(name)
