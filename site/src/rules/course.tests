@@ -1,5 +1,5 @@
 import ./counts_model { Counts, true_counts }
-import ./helpers { expect_ring_in_jelly }
+import ./helpers { expect_ring_in_jelly, fingerprint }
 import ./round { opening_cut }
 
 fn orders_of(banquet: Int) -> List<Order> {
@@ -96,4 +96,10 @@ test "even the courses that take most finding are found quickly, and are the sam
     Cut { swing: 43, tilt: 34, slide: 17 },
     Cut { swing: 89, tilt: 32, slide: -13 },
   ]
+}
+
+// Players are partway through these, so the number must never be updated to suit a change.
+test "the courses of Banquets 2 to 21 stay as they are" {
+  set_time_limit(120s)
+  expect fingerprint(List.filled_by(20, i => i + 2).flat_map(orders_of)) == 3010250256
 }

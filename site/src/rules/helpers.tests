@@ -1,4 +1,5 @@
 // What the tests of the rules and the drawing share.
+import crc
 import ./cut { Cut }
 import ./menu { recipes }
 import ./model { flavor_in, holds }
@@ -39,4 +40,20 @@ pub fn expect_ring_in_jelly(recipe: Recipe) {
     expect flavor_in(recipe.pudding, place) is not none
     expect not recipe.pudding.fillings.any(filling => holds(filling.solid, place))
   }
+}
+
+// A checksum of each order's words, flavors, chef's cut and ring, and of its request's area.
+pub fn fingerprint(orders: [Order]) -> u32 {
+  var text = ""
+  for order in orders {
+    (recipe, cut) = (order.recipe, order.recipe.chefs_cut)
+    Hoop { center, axis, .. } = recipe.ring?.band else panic("{recipe.name} has no ring")
+    text.add("{recipe.name} {recipe.plea} {recipe.hint} {cut.tilt} {cut.swing} {cut.slide} ")
+    text.add("{center.x} {center.y} {center.z} {axis.x} {axis.y} {axis.z} ")
+    for layer in recipe.pudding.layers { text.add("{layer.flavor.name} ") }
+    for filling in recipe.pudding.fillings { text.add("{filling.flavor.name} ") }
+    text.add("{order.request.area().to_fixed(1)}\n")
+  }
+
+  crc.crc32(0, text)
 }

@@ -1,3 +1,4 @@
+import ./helpers { fingerprint }
 import ./model
 
 test "every surprise can be won, and has its ring inside the pudding" (number: u16) {
@@ -38,4 +39,10 @@ test "so is a whole run of them, and each has the sides that it's named for" {
     order = surprise(number)
     expect order.recipe.name == polygon_name(order.request.sides() else panic("it's a polygon"))
   }
+}
+
+// Players are partway through these, so the number must never be updated to suit a change.
+test "the first 100 surprises stay as they are" {
+  set_time_limit(120s)
+  expect fingerprint(List.filled_by(100, i => surprise(i + 1))) == 3574126725
 }
