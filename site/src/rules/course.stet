@@ -2,15 +2,17 @@
 // number and its position, so it's the same for everyone.
 import random { Rng }
 import ./cut { Cut }
+import ./fairness { is_fair, near_cuts }
 import ./menu { recipes }
 import ./molds { cherry_sundae, faceted_mold, peach_and_plum, round_mold, starfruit, stripes }
 import ./order { Order, Recipe }
+import ./polygon
+import ./proposal { choose_chefs_cut, choose_ring_axis, plain_jellies }
 import ./pudding { Filling, Flavor, Pudding }
-import ./ring { Axis, Place, Ring }
+import ./ring { Place, Ring }
 import ./shape { Subject }
 import ./solid { Solid, area_of, cone }
 import ./space { Frame, Point, Wall, polar, spot }
-import ./surprise { is_fair, near_cuts, polygon_name }
 
 pub const course_count = 6
 
@@ -18,9 +20,9 @@ pub type Position = Int where 0 <= it < course_count
 
 // A fruit is never set in a jelly of nearly its own color.
 table Kind | subject: Subject  | jellies: List<Flavor> {
-  polygon  | :whole_face       | [:caramel, :strawberry, :mint, :blueberry, :orange]
-  window   | :whole_face       | [:caramel, :strawberry, :mint, :blueberry, :orange]
-  pair     | :whole_face       | [:caramel, :strawberry, :mint, :blueberry, :orange]
+  polygon  | :whole_face       | plain_jellies
+  window   | :whole_face       | plain_jellies
+  pair     | :whole_face       | plain_jellies
   star     | :only(:starfruit) | [:strawberry, :mint, :blueberry, :chocolate]
   heart    | :only(:cherry)    | [:vanilla, :mint, :blueberry]
   crescent | :only(:peach)     | [:mint, :blueberry, :chocolate]
@@ -45,9 +47,7 @@ pub fn course(banquet: Int, position: Position) -> Order {
 
   kind = kinds_of(banquet)[position]
   var rng = random.stream(banquet, position)
-
-  // Polygons with few sides are much the likeliest, so the count is settled first.
-  sides = if kind == :polygon { rng.between(3, 7) } else { rng.between(4, 6) }
+  sides = if kind == :polygon { polygon.choose_sides(edit rng, most: 7) } else { rng.between(4, 6) }
   loop {
     mold = choose_mold(edit rng, kind)
     for _ in 0..proposals_per_mold {
@@ -84,15 +84,10 @@ fn choose_mold(edit rng: Rng, kind: Kind) -> Solid {
 }
 
 fn propose(edit rng: Rng, kind: Kind, mold: Solid, sides: Int) -> Recipe? {
-  reach = if kind == :polygon { 45 } else { 20 }
-  chefs_cut = Cut {}.nudged(
-    swing: i16(rng.between(-180, 180)),
-    tilt: i16(rng.between(25, 85)),
-    slide: i16(rng.between(-reach, reach)),
-  )
-
-  // Most proposals have the wrong number of sides, and this is far quicker than tracing an outline.
-  if kind is :polygon | :window and mold.section(chefs_cut.wall()).size != sides { return none }
+  chefs_cut = choose_chefs_cut(edit rng, if kind == :polygon { polygon.farthest_slide } else { 20 })
+  if kind is :polygon | :window and not polygon.crosses_faces(chefs_cut, mold, sides) {
+    return none
+  }
 
   // The fruit is only turned a little, so that a heart's card is nearly upright.
   frame = moved(edit rng, chefs_cut.wall().frame(), if kind == :pair { 90 } else { 20 })
@@ -155,7 +150,7 @@ fn hide_ring(edit rng: Rng, pudding: Pudding, chefs_cut: Cut) -> Ring? {
   for _ in 0..60 {
     at = spot(F64(rng.between(-60, 60)), F64(rng.between(-60, 60)))
     center = frame.place(at, height: F64(rng.between(-36, 36)))
-    axis = Axis { x: i8(rng.between(-3, 3)), y: i8(rng.between(-3, 3)), z: 2 }
+    axis = choose_ring_axis(edit rng)
     ring = Ring(Place.nearest(center), axis)
     if blades.any(blade => ring.is_touched_by(blade)) { continue }
     if ring.beads().all(bead => is_jelly(pudding, bead.center, bead.radius + margin)) {
@@ -186,18 +181,19 @@ fn invites_menu_cut(fruit: [Filling], ring: Ring) -> Bool {
 
 // Whether the request is what the words say. A fruit's is, since it's made in the cut's own frame.
 fn is_as_promised(order: Order, kind: Kind, sides: Int) -> Bool {
-  (request, area) = (order.request, order.request.area())
+  request = order.request
   match kind {
-    :polygon => request.sides() == sides and area > 2500.0
+    :polygon => polygon.is_worth_asking(request, sides)
     :window => request.sides() == sides and request.holes() == 1
-    :pair => request.pieces() == 2 and request.loops.all(edges => area_of(edges) > area / 4)
+    :pair =>
+      request.pieces() == 2 and request.loops.all(edges => area_of(edges) > request.area() / 4)
     :star | :heart | :crescent => true
   }
 }
 
 fn name_of(kind: Kind, sides: Int) -> Text {
   match kind {
-    :polygon => polygon_name(sides)
+    :polygon => polygon.name(sides)
     :window => "Round window"
     :pair => "Two to share"
     :star => "Wishing star"
@@ -220,7 +216,7 @@ fn plea_for(kind: Kind, sides: Int) -> Text {
 
 fn hint_for(kind: Kind, sides: Int) -> Text {
   match kind {
-    :polygon => "The blade has to cross exactly {sides} faces of the mold. A long side comes from a long run across one."
+    :polygon => polygon.hint(sides)
     :window => "Line the knob up with the tunnel, so that the hole is round. Then slide until you cross {sides} faces."
     :pair => "Lay the blade along the tunnel, from end to end. Then roll it around the tunnel to shape the pieces."
     :star => "Cut straight across the starfruit's waist, with the knob pointing along its length."

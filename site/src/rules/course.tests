@@ -44,7 +44,7 @@ fn expect_fitting_words(order: Order, shape: Str) {
     expect plea.contains(flavor.label)
   } else if order.request.sides() is some(sides) {
     expect plea.contains("{sides} sides") and order.recipe.hint.contains("{sides} faces")
-    expect shape == "hole" or order.recipe.name == polygon_name(sides)
+    expect shape == "hole" or order.recipe.name == polygon.name(sides)
   }
 }
 

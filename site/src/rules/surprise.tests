@@ -1,5 +1,6 @@
 import ./helpers { fingerprint }
 import ./model
+import ./cut { Cut }
 
 test "every surprise can be won, and has its ring inside the pudding" (number: u16) {
   set_time_limit(180s)
@@ -37,7 +38,7 @@ test "even the surprises that take most finding are found quickly, and are the s
 test "so is a whole run of them, and each has the sides that it's named for" {
   for number in 1..=300 {
     order = surprise(number)
-    expect order.recipe.name == polygon_name(order.request.sides() else panic("it's a polygon"))
+    expect order.recipe.name == polygon.name(order.request.sides() else panic("it's a polygon"))
   }
 }
 
