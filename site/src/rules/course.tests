@@ -1,4 +1,5 @@
 import ./counts_model { Counts, true_counts }
+import ./cut { Cut }
 import ./helpers { expect_ring_in_jelly, fingerprint }
 import ./round { opening_cut }
 

@@ -1,6 +1,6 @@
+import ./cut { Cut }
 import ./helpers { fingerprint }
 import ./model
-import ./cut { Cut }
 
 test "every surprise can be won, and has its ring inside the pudding" (number: u16) {
   set_time_limit(180s)
