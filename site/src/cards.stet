@@ -1,6 +1,7 @@
 // The request and the slice, side by side.
 import browser
 import icons { Icon }
+import ./clock
 import ./controls { Dial }
 import ./draw/card { card_width, paint_request, paint_slice }
 import ./draw/motion { eased }
@@ -65,7 +66,7 @@ view SliceCard() {
   live is_last_try = game.shown is none and game.round.last_try is not none
   live pictured = if @is_last_try { game.round.last_try } else { game.shown }
   live matched = if game.phase == :revealed {
-    eased(game.seconds - game.reveal_time, 0.0, 0.5)
+    eased(clock.seconds - clock.reveal_time, 0.0, 0.5)
   } else if @is_last_try {
     1.0
   } else {

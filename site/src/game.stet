@@ -1,7 +1,6 @@
 // The state of the game.
 import widgets/dialog
-import ./draw/camera { Angle }
-import ./draw/motion { eased }
+import ./clock
 import ./earnings
 import ./ledger
 import ./rules/banquet { Banquets }
@@ -11,23 +10,16 @@ import ./rules/menu { recipes }
 import ./rules/progress { Progress }
 import ./rules/round { Round }
 import ./rules/ticket { Ticket }
-
-// The verdict waits for the halves to part, and everything has come to rest a while after that.
-pub const reveal_time = 1.3
-const rest_time = 3.4
+import ./viewpoint
 
 pub type Phase = aiming | parting | revealed
 
 pub var round = Round(earnings.progress.next_ticket())
-pub var angle = Angle {}
 pub var is_hint_shown = false
 pub var is_ending_shown = false
 
 // The banquet whose closing card was asked for. The card goes once any tab starts the next.
 var closed_banquet: Int? = none
-
-// The seconds since the pudding was set down or cut, which stop at `rest_time`.
-pub var seconds = 0.0
 
 pub live ticket = @round.ticket
 pub live order = @round.order
@@ -44,7 +36,7 @@ pub live hearts = if @is_course {
 
 pub live phase: Phase = if @round.served is none {
   :aiming
-} else if @seconds < reveal_time {
+} else if clock.seconds < clock.reveal_time {
   :parting
 } else {
   :revealed
@@ -85,8 +77,6 @@ tested claim match @ticket {
   :course(number, position) => ledger.banquets.all[number - 1].hearts[position] >= @hearts
 }
 
-task set_first_pudding_down { restart_clock() }
-
 // The course on the table is always the banquet's present one, whichever tab moved on.
 task follow_banquet {
   restart on ledger.banquets.ticket()
@@ -94,28 +84,13 @@ task follow_banquet {
   if @is_course and @ticket != ledger.banquets.ticket() { open(ledger.banquets.ticket()) }
 }
 
-action restart_clock() {
-  restart if running
-
-  @seconds = if prefers_stillness() { rest_time } else { 0.0 }
-  var last_frame = await Window.next_frame()
-  while @seconds < rest_time {
-    now = await Window.next_frame()
-
-    // A hidden tab gets no frames, so a long gap counts as a short one.
-    @seconds = min(@seconds + min(now - last_frame, 250.0) / 1000, rest_time)
-    last_frame = now
-  }
-}
-
 pub fn open(wanted: Ticket) {
-  glide.stop()
   leave_course.stop()
   borrow_angle.stop()
   @round = Round(wanted)
-  @angle = Angle {}
   @is_hint_shown = false
-  restart_clock()
+  viewpoint.reset()
+  clock.start_over()
 }
 
 pub fn open_next() {
@@ -199,9 +174,9 @@ pub fn serve() {
 
   // A course's slice is only served once it has been paid for.
   if @is_course { @banquets_before_cut = ledger.charge(played) else return }
-  glide.stop()
+  viewpoint.hold_still()
   @round = played
-  restart_clock()
+  clock.start_over()
   @progress_before_cut = earnings.progress
   if @hearts > 0 { earnings.credit(@round) }
 }
@@ -216,34 +191,5 @@ pub fn load(theirs: Carried) -> Carried? {
 pub fn try_again() {
   if @phase != :revealed { return }
   @round.try_again()
-  restart_clock()
+  clock.start_over()
 }
-
-// The viewer can't get under the plate, or lean back past the top.
-pub fn turn_plate(right: F64, down: F64) {
-  if @phase != :aiming { return }
-  glide.stop()
-  @angle = Angle { yaw: @angle.yaw - right, pitch: (@angle.pitch + down).clamp(0.0, 90.0) }
-}
-
-pub fn look_along_blade() { glide(@angle.along(@round.cut)) }
-
-pub fn face_blade() { glide(Angle.facing(@round.cut)) }
-
-action glide(to: Angle) {
-  restart if running
-
-  if @phase != :aiming { return }
-  from = @angle
-  start = await Window.next_frame()
-  var share = if prefers_stillness() { 1.0 } else { 0.0 }
-  while share < 1.0 {
-    @angle = from.mix(to, share)
-    now = await Window.next_frame()
-    share = eased(now - start, 0.0, 500.0)
-  }
-
-  @angle = to
-}
-
-fn prefers_stillness() -> Bool { Window.matches_media("(prefers-reduced-motion: reduce)") }

@@ -5,6 +5,7 @@ import widgets/shortcuts { Command, Listener }
 import ./game
 import ./rules/banquet { dozen }
 import ./rules/verdict { pass_marks }
+import ./stage
 
 // Each press of a key turns the plate by this many degrees.
 const turn_step = 10.0
@@ -28,9 +29,9 @@ var is_open = false
 pub fn press_key(event: KeyEvent) {
   chosen = @listener.press(event, commands) else return
   match chosen {
-    :turn(right, down) => game.turn_plate(right, down)
-    :edge_on => game.look_along_blade()
-    :face_on => game.face_blade()
+    :turn(right, down) => stage.turn_plate(right, down)
+    :edge_on => stage.look_along_blade()
+    :face_on => stage.face_blade()
     :cut => game.serve()
     :help => @is_open = true
   }

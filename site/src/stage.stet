@@ -1,6 +1,7 @@
 // The large canvas, on which the pudding is turned.
 import browser
 import icons { Icon }
+import ./clock
 import ./draw/camera { Angle, stage_width }
 import ./draw/mesh { mesh_of }
 import ./draw/confetti { paint_confetti }
@@ -13,6 +14,7 @@ import ./draw/handles { Handle, handle_at }
 import ./rules/cut { Cut }
 import ./rules/space { Spot, spot }
 import ./game
+import ./viewpoint
 
 // Only the pointer that began a drag can go on with it. With no handle it turns the plate, by a
 // degree for each millimeter. `cut` and `from` are the blade and the pointer as the drag began, and
@@ -21,7 +23,7 @@ data Drag { pointer: Int, handle: Handle?, cut: Cut, from: Spot, last: Spot, las
 
 data Pose { cut: Cut, angle: Angle }
 
-live pose = Pose { cut: game.round.cut, angle: game.angle }
+live pose = Pose { cut: game.round.cut, angle: viewpoint.angle }
 
 var drag: Drag? = none
 var lit: Handle? = none
@@ -30,27 +32,40 @@ live mesh = mesh_of(game.recipe.pudding, subject: game.recipe.subject)
 live upper = game.round.served.map(slice => Section.upper(game.recipe, slice.cut))
 
 // This stops changing once the picture is still.
-live motion = if game.phase == :aiming { jiggle(game.seconds) } else { game.seconds }
+live motion = if game.phase == :aiming { jiggle(clock.seconds) } else { clock.seconds }
 
 fn paint_stage() {
   pen = fresh_pen(document.element("canvas#stage"), stage_width) else return
   ring = game.recipe.ring
   if game.round.served is some(slice) and not slice.is_miss() and @upper is some(upper) {
-    paint_parting(pen, @mesh, ring, slice, upper, game.angle, game.seconds)
-    paint_confetti(pen, 14 * game.hearts, game.seconds - game.reveal_time)
+    paint_parting(pen, @mesh, ring, slice, upper, viewpoint.angle, clock.seconds)
+    paint_confetti(pen, 14 * game.hearts, clock.seconds - clock.reveal_time)
   } else {
-    lean = jiggle(game.seconds)
+    lean = jiggle(clock.seconds)
     paint_aiming(pen, Scene {
       mesh: @mesh,
       ring,
       cut: game.round.cut,
       preview: game.shown,
-      angle: game.angle,
+      angle: viewpoint.angle,
       lean,
     })
   }
 
-  if game.phase == :aiming { paint_handles(pen, game.round.cut, game.angle, @lit) }
+  if game.phase == :aiming { paint_handles(pen, game.round.cut, viewpoint.angle, @lit) }
+}
+
+// Once the pudding is cut, the view stays where it is.
+pub fn turn_plate(right: F64, down: F64) {
+  if game.phase == :aiming { viewpoint.turn(right, down) }
+}
+
+pub fn look_along_blade() {
+  if game.phase == :aiming { viewpoint.glide(viewpoint.angle.along(game.round.cut)) }
+}
+
+pub fn face_blade() {
+  if game.phase == :aiming { viewpoint.glide(Angle.facing(game.round.cut)) }
 }
 
 // A drag doesn't outlast the cut, which a key can make while the pointer is down.
@@ -67,14 +82,14 @@ fn place_of(event: PointerEvent) -> Spot {
 fn press(event: PointerEvent) {
   if event.button != 0 or @drag is not none or game.phase != :aiming { return }
   (at, cut) = (place_of(event), game.round.cut)
-  @lit = handle_at(at, cut, game.angle)
+  @lit = handle_at(at, cut, viewpoint.angle)
   @drag = Drag { pointer: event.id, handle: @lit, cut, from: at, last: at, last_pose: @pose }
 }
 
 fn move(event: PointerEvent) {
   at = place_of(event)
   held = @drag else {
-    @lit = handle_at(at, game.round.cut, game.angle)
+    @lit = handle_at(at, game.round.cut, viewpoint.angle)
     return
   }
 
@@ -83,8 +98,8 @@ fn move(event: PointerEvent) {
   // If a key or a slider has changed the pose since, the drag begins again from there.
   (cut, from) = if held.last_pose == @pose { (held.cut, held.from) } else { (@pose.cut, held.last) }
   match held.handle {
-    some(handle) => game.aim(handle.dragged(cut, game.angle, at - from))
-    none => game.turn_plate(at.x - held.last.x, held.last.y - at.y)
+    some(handle) => game.aim(handle.dragged(cut, viewpoint.angle, at - from))
+    none => turn_plate(at.x - held.last.x, held.last.y - at.y)
   }
 
   @drag = Drag { ..held, cut, from, last: at, last_pose: @pose }
@@ -98,7 +113,7 @@ fn release(event: PointerEvent) {
 
 pub view Stage() {
   task paint {
-    restart on game.round, game.angle, @motion, @lit
+    restart on game.round, viewpoint.angle, @motion, @lit
 
     await next_draw()
     paint_stage()
@@ -120,10 +135,10 @@ pub view Stage() {
     ></canvas>
     <footer>
       <p>"Drag the pudding to turn it, and the handles to move the blade."</p>
-      <button class="small" on.click={game.look_along_blade()}>
+      <button class="small" on.click={look_along_blade()}>
         <Icon name={icons.slash}/>"Edge on"
       </button>
-      <button class="small" on.click={game.face_blade()}>
+      <button class="small" on.click={face_blade()}>
         <Icon name={icons.globe}/>"Face on"
       </button>
     </footer>
