@@ -5,11 +5,11 @@ import ./rules/banquet { dozen }
 import ./rules/course { course_count }
 
 pub view BanquetBar() {
-  live banquet = game.banquets.present()
+  live banquet = game.scoreboard.banquets.present()
 
   <hgroup class="banquet-bar">
     <h1>
-      "Banquet {game.banquets.number()} "
+      "Banquet {game.scoreboard.banquets.number()} "
       <em>"· Course {@banquet.course + 1} of {course_count}"</em>
     </h1>
     <p>

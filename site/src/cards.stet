@@ -19,10 +19,10 @@ pub view Cards() {
       if game.is_course and ledger.is_stuck {
         "The banquet can't go on until it can be saved. Reload to try again."
       } else if game.shown is some(slice) {
-        {explain(game.order, slice, is_limited: game.is_limited)}
+        {explain(game.order, slice, is_limited: game.scoreboard.is_limited)}
       } else if game.is_banquet_over {
         "This banquet is over."
-      } else if game.is_limited {
+      } else if game.scoreboard.is_limited {
         "The chef set the angle, so a cut earns one heart at most."
       } else {
         "Judge this one by eye, and keep clear of the ring."

@@ -12,8 +12,8 @@ import ./scores { ScoreTable }
 import ./suitor { Mood, Portrait }
 
 pub view ClosingCard() {
-  live number = game.banquets.number()
-  live banquet = game.banquets.present()
+  live number = game.scoreboard.banquets.number()
+  live banquet = game.scoreboard.banquets.present()
   live mood: Mood = if @banquet.is_all_passed() { :delighted } else { :glum }
 
   <Dialog class="closing" aria-label="Banquet {@number}" on.close={game.leave_closing_card()}>

@@ -50,7 +50,7 @@ pub view Controls() {
     <div class="actions">
       if game.is_banquet_over {
         <button class="primary" autofocus on.click={game.open_banquet()}>"See the score"</button>
-      } else if game.phase == :revealed and game.hearts > 0 {
+      } else if game.phase == :revealed and game.scoreboard.hearts > 0 {
         <button on.click={game.try_again()}>"Try again"</button>
         <button class="primary" autofocus on.click={game.open_next()}>
           {@onward}

@@ -5,11 +5,13 @@ import ./game
 import ./rules/menu { recipes }
 
 pub view Ending() {
+  live total = game.scoreboard.progress.total()
+
   <Dialog class="ending" aria-label="The answer" on.close={game.leave_ending()}>
     <Icon name={icons.heart}/>
     <h2>"Robin said yes."</h2>
     <p>"The ring turned up on the third spoonful, without a scratch. Alby has had to sit down."</p>
-    <p class="tally">"You've earned {game.progress.total()} of {3 * recipes.size} hearts."</p>
+    <p class="tally">"You've earned {@total} of {3 * recipes.size} hearts."</p>
     <p>"They'll be back every anniversary, and the chef has no end of surprises."</p>
     <p>"And there's a wedding banquet to cater, with only a dozen puddings."</p>
     <div class="actions">

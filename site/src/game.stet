@@ -3,6 +3,7 @@ import widgets/dialog
 import ./clock
 import ./earnings
 import ./ledger
+import ./receipt { Receipt, settle }
 import ./rules/banquet { Banquets }
 import ./rules/code { Carried }
 import ./rules/cut { Cut }
@@ -10,6 +11,7 @@ import ./rules/menu { recipes }
 import ./rules/progress { Progress }
 import ./rules/round { Round }
 import ./rules/ticket { Ticket }
+import ./rules/verdict { Hearts }
 import ./viewpoint
 
 pub type Phase = aiming | parting | revealed
@@ -17,6 +19,9 @@ pub type Phase = aiming | parting | revealed
 pub var round = Round(earnings.progress.next_ticket())
 pub var is_hint_shown = false
 pub var is_ending_shown = false
+
+// The latest cut's.
+var receipt = Receipt {}
 
 // The banquet whose closing card was asked for. The card goes once any tab starts the next.
 var closed_banquet: Int? = none
@@ -27,12 +32,6 @@ pub live recipe = @order.recipe
 
 pub live is_last = @ticket == :menu(recipes.size - 1)
 pub live is_course = @ticket is :course(_, _)
-
-pub live hearts = if @is_course {
-  @banquets_before_cut.present().limit(@round.hearts())
-} else {
-  @round.hearts()
-}
 
 pub live phase: Phase = if @round.served is none {
   :aiming
@@ -45,36 +44,46 @@ pub live phase: Phase = if @round.served is none {
 // An order that's judged by eye keeps its secret until the halves have parted.
 pub live shown = if @phase == :parting and not @order.has_preview() { none } else { @round.shown() }
 
-// Hearts are saved as soon as they're won, but showing them then would give the verdict away.
-var progress_before_cut = Progress()
-pub live progress = if @phase == :parting { @progress_before_cut } else { earnings.progress }
+// The figures that the page shows. `hearts` is what the slice on the table has earned, and
+// `is_limited` is whether the one-heart limit applies to that slice, or else to the next cut.
+pub data Scoreboard { hearts: Hearts, is_limited: Bool, progress: Progress, banquets: Banquets }
 
-// So would a banquet's puddings.
-var banquets_before_cut = Banquets()
-
-pub live banquets = if @is_course and @phase == :parting {
-  @banquets_before_cut
-} else {
-  ledger.banquets
+// A cut is saved as it's made, but showing that before the halves part would give the verdict away.
+pub live scoreboard = match @phase {
+  :aiming => Scoreboard {
+    hearts: 0,
+    is_limited: @ticket is :course(_, _) and ledger.banquets.present().is_angle_set,
+    progress: earnings.progress,
+    banquets: ledger.banquets,
+  }
+  :parting => Scoreboard {
+    hearts: @receipt.hearts,
+    is_limited: @receipt.is_limited,
+    progress: @receipt.progress_before,
+    banquets: @receipt.banquets_before else ledger.banquets,
+  }
+  :revealed => Scoreboard {
+    hearts: @receipt.hearts,
+    is_limited: @receipt.is_limited,
+    progress: earnings.progress,
+    banquets: ledger.banquets,
+  }
 }
 
 // A code doesn't wait for the halves to part, since it would then leave out the cut.
 pub live carried = Carried.of(earnings.progress, ledger.banquets)
 
-pub live is_banquet_over = @is_course and @banquets.present().is_over()
+pub live is_banquet_over = @is_course and @scoreboard.banquets.present().is_over()
 
 pub live is_closing_card_shown =
-  @closed_banquet == @banquets.number() and @banquets.present().is_over()
-
-// Whether the one-heart limit applies to the slice on the table, or else to the next cut.
-pub live is_limited = @is_course
-  and (if @phase == :aiming { @banquets } else { @banquets_before_cut }).present().is_angle_set
+  @closed_banquet == @scoreboard.banquets.number() and @scoreboard.banquets.present().is_over()
 
 // Whatever the open round has won is in the progress or the banquet. Every page test checks this.
 tested claim match @ticket {
-  :menu(position) => earnings.progress.hearts_for(recipes[position].name) >= @hearts
-  :surprise(number) => @hearts == 0 or earnings.progress.surprises >= number
-  :course(number, position) => ledger.banquets.all[number - 1].hearts[position] >= @hearts
+  :menu(position) => earnings.progress.hearts_for(recipes[position].name) >= @scoreboard.hearts
+  :surprise(number) => @scoreboard.hearts == 0 or earnings.progress.surprises >= number
+  :course(number, position) =>
+    ledger.banquets.all[number - 1].hearts[position] >= @scoreboard.hearts
 }
 
 // The course on the table is always the banquet's present one, whichever tab moved on.
@@ -109,8 +118,8 @@ pub fn open_surprise() {
 
 pub fn open_banquet() {
   leave_ending()
-  if @banquets.present().is_over() {
-    @closed_banquet = @banquets.number()
+  if @scoreboard.banquets.present().is_over() {
+    @closed_banquet = @scoreboard.banquets.number()
   } else if not @is_course {
     open(ledger.banquets.ticket())
   }
@@ -127,7 +136,7 @@ action leave_course() {
   skip if running
 
   if @phase == :parting { return }
-  (from, banquet) = (@ticket, @banquets.present())
+  (from, banquet) = (@ticket, @scoreboard.banquets.present())
   if banquet.hearts[banquet.course] == 0 {
     is_sure = await dialog.confirm(
       "Leave this course with no hearts?",
@@ -151,7 +160,7 @@ pub fn show_hint() { @is_hint_shown = true }
 pub action borrow_angle() {
   skip if running
 
-  if @is_course and not @is_limited {
+  if @is_course and not @scoreboard.is_limited {
     is_sure = await dialog.confirm(
       "Let the chef set the angle?",
       detail: "From then on, a cut on this course earns one heart at most.",
@@ -171,14 +180,10 @@ pub fn serve() {
   if @phase != :aiming { return }
   var played = @round
   played.serve()
-
-  // A course's slice is only served once it has been paid for.
-  if @is_course { @banquets_before_cut = ledger.charge(played) else return }
-  viewpoint.hold_still()
+  @receipt = settle(played) else return
   @round = played
+  viewpoint.hold_still()
   clock.start_over()
-  @progress_before_cut = earnings.progress
-  if @hearts > 0 { earnings.credit(@round) }
 }
 
 // Gives the progress as it was just before, or none if the code's couldn't be saved.

@@ -1,8 +1,8 @@
 // A banquet, against reloads and other tabs.
 import test_tabs { css, role, wait }
 import ./helpers {
-  captions, cut_at, leave_uncut, open_banquet, open_game, open_order, perfect_cuts, press, readings,
-  reload, serve, standing, verdict,
+  aim, captions, cut_at, leave_uncut, open_banquet, open_game, open_order, perfect_cuts, press,
+  readings, reload, scores, serve, standing, verdict,
 }
 import ./rules/cut { Cut }
 
@@ -46,6 +46,17 @@ test "a tab on the menu is left alone when another moves on" {
   open_banquet(first)
   leave_uncut(first, 0, 1)
   expect second.texts(css(".speech h2")) == ["Oval"]
+}
+
+test "while the halves part on the menu, the scores still follow another tab" {
+  tab = open_game()
+  aim(tab, Cut { tilt: 43, slide: 4 })
+  for button in ["Cut", "Banquet scores"] { tab.click(button) }
+  tab.store(:local, "banquets", `{"all":[{"puddings":0}]}`)
+  wait(250ms)
+  expect scores(tab) == ["Banquet 1: Best 0"] and tab.count(css("nav .earned")) == 0
+  wait(2s)
+  expect tab.count(css("nav .earned")) == 3
 }
 
 test "a cut that can't be saved isn't served, since a reload would give its pudding back" {

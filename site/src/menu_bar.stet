@@ -6,9 +6,11 @@ import ./rules/menu { recipes }
 import ./rules/verdict { Hearts }
 
 pub view MenuBar() {
+  live progress = game.scoreboard.progress
+
   <nav aria-label="Orders">
     for number, recipe in recipes key number {
-      hearts = game.progress.hearts_for(recipe.name)
+      hearts = @progress.hearts_for(recipe.name)
       <button
         class="plain order"
         class.by-eye={recipe.ring is not none}
@@ -24,12 +26,12 @@ pub view MenuBar() {
     <button
       class="plain order by-eye"
       aria-current={if game.ticket is :surprise(_) { "step" } else { none }}
-      aria-label="Chef's surprise, {game.progress.surprises} served"
+      aria-label="Chef's surprise, {@progress.surprises} served"
       data-tip="Chef's surprise"
       on.click={game.open_surprise()}
     >
       <Icon name={icons.infinity}/>
-      <small>"{game.progress.surprises}"</small>
+      <small>"{@progress.surprises}"</small>
     </button>
     <button
       class="plain order by-eye banquet"

@@ -27,7 +27,7 @@ pub view Scores() {
 }
 
 pub view ScoreTable() {
-  live scores = game.banquets.scores()
+  live scores = game.scoreboard.banquets.scores()
   live best = @scores.max()
   live rows = List.filled_by(@scores.size, i => Score { banquet: i + 1, score: @scores[i] })
   live columns = [data_table.column("banquet", "Banquet"), data_table.column("score", "Score")]

@@ -54,7 +54,8 @@ pub view Sound() {
     if game.phase == :parting {
       play(squelch)
     } else {
-      verdict: Verdict = if game.hearts > 0 { :accepted(game.hearts) } else { slice.verdict }
+      hearts = game.scoreboard.hearts
+      verdict: Verdict = if hearts > 0 { :accepted(hearts) } else { slice.verdict }
       for note in tune_for(verdict) { play(note) }
     }
   }

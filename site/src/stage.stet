@@ -39,7 +39,7 @@ fn paint_stage() {
   ring = game.recipe.ring
   if game.round.served is some(slice) and not slice.is_miss() and @upper is some(upper) {
     paint_parting(pen, @mesh, ring, slice, upper, viewpoint.angle, clock.seconds)
-    paint_confetti(pen, 14 * game.hearts, clock.seconds - clock.reveal_time)
+    paint_confetti(pen, 14 * game.scoreboard.hearts, clock.seconds - clock.reveal_time)
   } else {
     lean = jiggle(clock.seconds)
     paint_aiming(pen, Scene {

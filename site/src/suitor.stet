@@ -24,7 +24,7 @@ pub view Suitor() {
     <Portrait mood={@mood}/>
     <div class="speech" role="status">
       if game.phase == :revealed and game.round.served is some(slice) {
-        <h2>{game.recipe.name}<HeartRow hearts={game.hearts}/></h2>
+        <h2>{game.recipe.name}<HeartRow hearts={game.scoreboard.hearts}/></h2>
         <p>{reaction(slice.verdict)}</p>
       } else if game.is_hint_shown {
         <h2>{game.recipe.name}<small>"The chef whispers"</small></h2>
@@ -33,7 +33,7 @@ pub view Suitor() {
         <h2>
           {game.recipe.name}
           if game.ticket is :course(_, position) {
-            <HeartRow hearts={game.banquets.present().hearts[position]}/>
+            <HeartRow hearts={game.scoreboard.banquets.present().hearts[position]}/>
           }
         </h2>
         <p>{game.recipe.plea}</p>
