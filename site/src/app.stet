@@ -1,6 +1,7 @@
 // A Heart in the Pudding: tilt one flat cut so that the slice shows the shape that's asked for.
 import widgets/dialog { ConfirmDialog }
 import ./banquet_bar { BanquetBar }
+import ./banqueting
 import ./cards { Cards }
 import ./closing_card { ClosingCard }
 import ./controls { Controls }
@@ -8,7 +9,6 @@ import ./earnings { UnsavedNotice }
 import ./ledger
 import ./menu_bar { MenuBar }
 import ./ending { Ending }
-import ./game
 import ./help { Help, press_key }
 import ./scores { Scores }
 import ./suitor { Suitor }
@@ -29,7 +29,7 @@ view Page() {
   <div class="table dark" on.keydown={press_key(event)}>
     <UnsavedNotice/>
     <header>
-      if game.is_course {
+      if banqueting.is_on_table {
         <BanquetBar/>
       } else {
         <hgroup>
@@ -46,8 +46,8 @@ view Page() {
       <Stage/>
       <Controls/>
     </main>
-    if game.is_ending_shown { <Ending/> }
-    if game.is_closing_card_shown { <ClosingCard/> }
+    if ending.is_shown { <Ending/> }
+    if banqueting.is_closing_card_shown { <ClosingCard/> }
     <ConfirmDialog/>
   </div>
 }

@@ -1,15 +1,15 @@
 // How the banquet stands. It takes the title's place while a course is on the table.
 import icons { Icon }
-import ./game
+import ./banqueting
 import ./rules/banquet { dozen }
 import ./rules/course { course_count }
 
 pub view BanquetBar() {
-  live banquet = game.scoreboard.banquets.present()
+  live banquet = banqueting.present
 
   <hgroup class="banquet-bar">
     <h1>
-      "Banquet {game.scoreboard.banquets.number()} "
+      "Banquet {banqueting.number} "
       <em>"· Course {@banquet.course + 1} of {course_count}"</em>
     </h1>
     <p>

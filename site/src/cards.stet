@@ -1,6 +1,7 @@
 // The request and the slice, side by side.
 import browser
 import icons { Icon }
+import ./banqueting
 import ./clock
 import ./controls { Dial }
 import ./draw/card { card_width, paint_request, paint_slice }
@@ -16,11 +17,11 @@ pub view Cards() {
     <RequestCard/>
     <SliceCard/>
     <p id="verdict" class.passed={game.shown?.verdict is some(:accepted(_))}>
-      if game.is_course and ledger.is_stuck {
+      if banqueting.is_on_table and ledger.is_stuck {
         "The banquet can't go on until it can be saved. Reload to try again."
       } else if game.shown is some(slice) {
         {explain(game.order, slice, is_limited: game.scoreboard.is_limited)}
-      } else if game.is_banquet_over {
+      } else if banqueting.is_over_on_table {
         "This banquet is over."
       } else if game.scoreboard.is_limited {
         "The chef set the angle, so a cut earns one heart at most."

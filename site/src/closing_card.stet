@@ -1,9 +1,9 @@
 // What's shown once a banquet is over.
 import browser
 import widgets/dialog { Dialog }
+import ./banqueting
 import ./draw/card { card_width, paint_request }
 import ./draw/pen { fresh_pen }
-import ./game
 import ./menu_bar { HeartRow }
 import ./rules/course { Position, course }
 import ./rules/verdict { Hearts }
@@ -12,11 +12,11 @@ import ./scores { ScoreTable }
 import ./suitor { Mood, Portrait }
 
 pub view ClosingCard() {
-  live number = game.scoreboard.banquets.number()
-  live banquet = game.scoreboard.banquets.present()
+  live number = banqueting.number
+  live banquet = banqueting.present
   live mood: Mood = if @banquet.is_all_passed() { :delighted } else { :glum }
 
-  <Dialog class="closing" aria-label="Banquet {@number}" on.close={game.leave_closing_card()}>
+  <Dialog class="closing" aria-label="Banquet {@number}" on.close={banqueting.leave_closing_card()}>
     <h2 tabindex="-1" autofocus>"Banquet {@number} scored {@banquet.score()}"</h2>
     <p class="tally">{reckoning(@banquet)}</p>
     <ol class="courses">
@@ -27,8 +27,8 @@ pub view ClosingCard() {
     </ol>
     <div class="remark"><Portrait mood={@mood}/><p>{closing_remark(@banquet)}</p></div>
     <div class="actions">
-      <button on.click={game.leave_closing_card()}>"Close"</button>
-      <button class="primary" on.click={game.start_banquet(@number + 1)}>
+      <button on.click={banqueting.leave_closing_card()}>"Close"</button>
+      <button class="primary" on.click={banqueting.start(@number + 1)}>
         "Start Banquet {@number + 1}"
       </button>
     </div>

@@ -1,8 +1,11 @@
 // The sliders that place the blade, and the button that cuts.
 import icons { Icon }
+import ./banqueting
+import ./ending
 import ./game
 import ./rules/course { course_count }
 import ./rules/cut { Cut }
+import ./rules/menu { recipes }
 
 pub table Dial | label: Str | unit: Str | low: Int | high: Int {
   tilt         | "Tilt"     | "°"       | 0        | 90
@@ -30,12 +33,29 @@ fn nudge(dial: Dial, steps: Int) {
 // The first click changes what the button does, so the rest of a double click is ignored.
 fn ask_for_help(event: PointerEvent) {
   if event.click_count > 1 { return }
-  if game.is_hint_shown { game.borrow_angle() } else { game.show_hint() }
+  if not game.is_hint_shown {
+    game.show_hint()
+  } else if banqueting.is_on_table {
+    banqueting.borrow_angle()
+  } else {
+    game.borrow_angle()
+  }
 }
+
+live is_last_order = game.ticket == :menu(recipes.size - 1)
 
 live onward = match game.ticket {
   :course(_, position) => if position == course_count - 1 { "Finish" } else { "Move on" }
-  else => if game.is_last { "Pop the question" } else { "Next order" }
+  else => if @is_last_order { "Pop the question" } else { "Next order" }
+}
+
+fn go_onward() {
+  match game.ticket {
+    :menu(_) if @is_last_order => ending.show()
+    :menu(position) => game.open(:menu(position + 1))
+    :surprise(_) => game.open_surprise()
+    :course(_, _) => banqueting.leave_course()
+  }
 }
 
 pub view Controls() {
@@ -43,28 +63,28 @@ pub view Controls() {
     <fieldset
       class="dials"
       aria-label="The blade"
-      disabled={game.phase != :aiming or game.is_banquet_over}
+      disabled={game.phase != :aiming or banqueting.is_over_on_table}
     >
       for dial in Dial.all { <Slider dial={dial}/> }
     </fieldset>
     <div class="actions">
-      if game.is_banquet_over {
-        <button class="primary" autofocus on.click={game.open_banquet()}>"See the score"</button>
+      if banqueting.is_over_on_table {
+        <button class="primary" autofocus on.click={banqueting.open()}>"See the score"</button>
       } else if game.phase == :revealed and game.scoreboard.hearts > 0 {
         <button on.click={game.try_again()}>"Try again"</button>
-        <button class="primary" autofocus on.click={game.open_next()}>
+        <button class="primary" autofocus on.click={go_onward()}>
           {@onward}
           <Icon name={icons.arrow_right}/>
         </button>
       } else if game.phase == :revealed {
-        if game.is_course { <MoveOn/> }
+        if banqueting.is_on_table { <MoveOn/> }
         <button class="primary" autofocus on.click={game.try_again()}>"Try again"</button>
       } else {
         <button class="help" disabled={game.phase == :parting} on.click={ask_for_help(event)}>
           <Icon name={icons.chef_hat}/>
           if game.is_hint_shown { "Set the angle" } else { "Hint" }
         </button>
-        if game.is_course { <MoveOn/> }
+        if banqueting.is_on_table { <MoveOn/> }
         <button class="primary" aria-disabled={game.phase == :parting} on.click={game.serve()}>
           <Icon name={icons.slice}/>"Cut"
         </button>
@@ -78,7 +98,7 @@ pub view Controls() {
 view MoveOn() {
   <button
     disabled={game.phase == :parting}
-    on.click={if event.click_count <= 1 { game.open_next() }}
+    on.click={if event.click_count <= 1 { banqueting.leave_course() }}
   >
     {@onward}
   </button>

@@ -1,11 +1,9 @@
-// The state of the game.
-import widgets/dialog
+// The round on the table, and what the page may show of it.
 import ./clock
 import ./earnings
 import ./ledger
 import ./receipt { Receipt, settle }
 import ./rules/banquet { Banquets }
-import ./rules/code { Carried }
 import ./rules/cut { Cut }
 import ./rules/menu { recipes }
 import ./rules/progress { Progress }
@@ -18,20 +16,13 @@ pub type Phase = aiming | parting | revealed
 
 pub var round = Round(earnings.progress.next_ticket())
 pub var is_hint_shown = false
-pub var is_ending_shown = false
 
-// The latest cut's.
+// This is the latest cut's, and only counts while its slice is on the table.
 var receipt = Receipt {}
-
-// The banquet whose closing card was asked for. The card goes once any tab starts the next.
-var closed_banquet: Int? = none
 
 pub live ticket = @round.ticket
 pub live order = @round.order
 pub live recipe = @order.recipe
-
-pub live is_last = @ticket == :menu(recipes.size - 1)
-pub live is_course = @ticket is :course(_, _)
 
 pub live phase: Phase = if @round.served is none {
   :aiming
@@ -70,14 +61,6 @@ pub live scoreboard = match @phase {
   }
 }
 
-// A code doesn't wait for the halves to part, since it would then leave out the cut.
-pub live carried = Carried.of(earnings.progress, ledger.banquets)
-
-pub live is_banquet_over = @is_course and @scoreboard.banquets.present().is_over()
-
-pub live is_closing_card_shown =
-  @closed_banquet == @scoreboard.banquets.number() and @scoreboard.banquets.present().is_over()
-
 // Whatever the open round has won is in the progress or the banquet. Every page test checks this.
 tested claim match @ticket {
   :menu(position) => earnings.progress.hearts_for(recipes[position].name) >= @scoreboard.hearts
@@ -86,93 +69,19 @@ tested claim match @ticket {
     ledger.banquets.all[number - 1].hearts[position] >= @scoreboard.hearts
 }
 
-// The course on the table is always the banquet's present one, whichever tab moved on.
-task follow_banquet {
-  restart on ledger.banquets.ticket()
-
-  if @is_course and @ticket != ledger.banquets.ticket() { open(ledger.banquets.ticket()) }
-}
-
 pub fn open(wanted: Ticket) {
-  leave_course.stop()
-  borrow_angle.stop()
   @round = Round(wanted)
   @is_hint_shown = false
   viewpoint.reset()
   clock.start_over()
 }
 
-pub fn open_next() {
-  match @ticket {
-    :menu(_) if @is_last => @is_ending_shown = true
-    :menu(position) => open(:menu(position + 1))
-    :surprise(_) => open_surprise()
-    :course(_, _) => leave_course()
-  }
-}
-
-pub fn open_surprise() {
-  leave_ending()
-  open(earnings.progress.next_surprise())
-}
-
-pub fn open_banquet() {
-  leave_ending()
-  if @scoreboard.banquets.present().is_over() {
-    @closed_banquet = @scoreboard.banquets.number()
-  } else if not @is_course {
-    open(ledger.banquets.ticket())
-  }
-}
-
-pub fn start_banquet(number: Int) {
-  ledger.start(number)
-  open_banquet()
-}
-
-pub fn leave_closing_card() { @closed_banquet = none }
-
-action leave_course() {
-  skip if running
-
-  if @phase == :parting { return }
-  (from, banquet) = (@ticket, @scoreboard.banquets.present())
-  if banquet.hearts[banquet.course] == 0 {
-    is_sure = await dialog.confirm(
-      "Leave this course with no hearts?",
-      detail: "You can't come back to it, and leftover puddings only count if all six courses pass.",
-      accept: "Leave it",
-      decline: "Stay",
-    )
-
-    if not is_sure { return }
-  }
-
-  ledger.move_on(from)
-  if @is_banquet_over { open_banquet() }
-}
-
-pub fn leave_ending() { @is_ending_shown = false }
+pub fn open_surprise() { open(earnings.progress.next_surprise()) }
 
 pub fn show_hint() { @is_hint_shown = true }
 
-// The slide is still left to the player. In a banquet, the limit is saved before the angle is seen.
-pub action borrow_angle() {
-  skip if running
-
-  if @is_course and not @scoreboard.is_limited {
-    is_sure = await dialog.confirm(
-      "Let the chef set the angle?",
-      detail: "From then on, a cut on this course earns one heart at most.",
-      accept: "Take the help",
-      decline: "No, thanks",
-    )
-
-    if not is_sure or not ledger.set_angle(@ticket) { return }
-  }
-
-  aim(Cut { ..@recipe.chefs_cut, slide: @round.cut.slide })
-}
+// The slide is still left to the player.
+pub fn borrow_angle() { aim(Cut { ..@recipe.chefs_cut, slide: @round.cut.slide }) }
 
 pub fn aim(cut: Cut) { @round.aim(cut) }
 
@@ -184,13 +93,6 @@ pub fn serve() {
   @round = played
   viewpoint.hold_still()
   clock.start_over()
-}
-
-// Gives the progress as it was just before, or none if the code's couldn't be saved.
-pub fn load(theirs: Carried) -> Carried? {
-  old_banquets = try ledger.take_in(theirs.banquets)
-  old_progress = try earnings.take_in(theirs)
-  Carried.of(old_progress, old_banquets)
 }
 
 pub fn try_again() {

@@ -33,6 +33,18 @@ test "two tabs that cut at once each pay, and two that move on at once leave jus
   for tab in [first, second] { expect standing(tab) == "Kite: 10 puddings left · 0 hearts" }
 }
 
+test "the question about the angle goes when another tab moves on, and can be asked again" {
+  set_time_limit(120s)
+  (asking, moving) = (open_game(), open_game())
+  for button in ["Banquet", "Hint", "Set the angle"] { press(asking, button) }
+  expect asking.is_visible("Take the help")
+  open_banquet(moving)
+  leave_uncut(moving, 0, 1)
+  expect not asking.is_visible("Take the help") and readings(asking) == "8°, 90°, 24 mm"
+  for button in ["Hint", "Set the angle", "Take the help"] { press(asking, button) }
+  expect readings(asking) == "32°, -135°, 24 mm"
+}
+
 test "a tab that hasn't heard of a move can't cut the old course, and shows no slice of it" {
   tab = open_game()
   open_banquet(tab)

@@ -1,6 +1,7 @@
 // The evening's orders, with the hearts that each has earned.
 import icons { Icon }
 import widgets/tooltips { Tooltips }
+import ./banqueting
 import ./game
 import ./rules/menu { recipes }
 import ./rules/verdict { Hearts }
@@ -35,9 +36,9 @@ pub view MenuBar() {
     </button>
     <button
       class="plain order by-eye banquet"
-      aria-current={if game.is_course { "step" } else { none }}
+      aria-current={if banqueting.is_on_table { "step" } else { none }}
       data-tip="Six courses, and a dozen puddings"
-      on.click={game.open_banquet()}
+      on.click={banqueting.open()}
     >
       <Icon name={icons.utensils}/>
       <small>"Banquet"</small>

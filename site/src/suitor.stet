@@ -1,4 +1,5 @@
 // Alby, the suitor, and what he has to say.
+import ./banqueting
 import ./game
 import ./menu_bar { HeartRow }
 import ./rules/words { reaction }
@@ -33,7 +34,7 @@ pub view Suitor() {
         <h2>
           {game.recipe.name}
           if game.ticket is :course(_, position) {
-            <HeartRow hearts={game.scoreboard.banquets.present().hearts[position]}/>
+            <HeartRow hearts={banqueting.present.hearts[position]}/>
           }
         </h2>
         <p>{game.recipe.plea}</p>

@@ -1,13 +1,14 @@
 // The code that takes this browser's progress to another device.
 import icons { Icon }
 import json
-import ./game
+import ./earnings
 import ./ledger
 import ./rules/code { Carried, read_code }
 import ./rules/news { news_of, reason_for }
 
 pub view YourCode() {
-  live code = game.carried.code()
+  // A code doesn't wait for the halves to part, since it would then leave out the cut.
+  live code = Carried.of(earnings.progress, ledger.banquets).code()
 
   // The code that Copy was last pressed for, and whether it worked. Another tab may play meanwhile.
   var last_copy: (Text, Bool)? = none
@@ -63,8 +64,15 @@ fn load(pasted: Str) -> Text {
     return "Nothing was loaded, since this browser has no room to save it."
   }
 
-  before = game.load(theirs) else return "That code couldn't all be saved. Reload, and try again."
+  before = take_in(theirs) else return "That code couldn't all be saved. Reload, and try again."
   news_of(before, theirs)
+}
+
+// Gives what was here just before, or none if the code couldn't all be saved.
+fn take_in(theirs: Carried) -> Carried? {
+  old_banquets = try ledger.take_in(theirs.banquets)
+  old_progress = try earnings.take_in(theirs)
+  Carried.of(old_progress, old_banquets)
 }
 
 // A code is saved in two slots, and each keeps a change that it couldn't save. So the room is tried
