@@ -1,6 +1,5 @@
 // The saved hearts and surprises, and any that this tab has yet to save.
 import storage
-import ./rules/code { Carried }
 import ./rules/progress { Progress }
 import ./rules/round { Round }
 
@@ -38,9 +37,7 @@ pub fn credit(round: Round) {
   _ = change(it => it.credit(round))
 }
 
-pub fn take_in(theirs: Carried) -> Progress? {
-  change(it => it.take_in(theirs.hearts, theirs.surprises))
-}
+pub fn take_in(theirs: Progress) -> Progress? { change(it => it.take_in(theirs)) }
 
 // A slot's own notice doesn't come back once it's been dismissed.
 pub view UnsavedNotice() {

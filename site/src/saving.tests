@@ -8,6 +8,7 @@ import ./rules/banquet { Banquets }
 import ./rules/code { Carried }
 import ./rules/cut { Cut }
 import ./rules/menu { recipes }
+import ./rules/progress { Progress }
 import ./rules/surprise { surprise }
 
 with test_tabs
@@ -233,8 +234,8 @@ test "whatever two tabs do as storage fills and empties, shown hearts are saved 
         gain = Save { surprises: number }
       }
       :load => {
-        var theirs = Carried { hearts: List.filled(12, 0), surprises: 0, banquets: Banquets() }
-        theirs.hearts[position] = 2
+        progress = Progress.of(List.filled_by(12, at => if at == position { 2 } else { 0 }), 0)
+        theirs = Carried { progress, banquets: Banquets() }
         expect load_into(tab, theirs.code()).contains("no room") == is_full
         if not is_full { gain = hearts_on(position, 2) }
       }

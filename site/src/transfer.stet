@@ -8,7 +8,7 @@ import ./rules/news { news_of, reason_for }
 
 pub view YourCode() {
   // A code doesn't wait for the halves to part, since it would then leave out the cut.
-  live code = Carried.of(earnings.progress, ledger.banquets).code()
+  live code = Carried { progress: earnings.progress, banquets: ledger.banquets }.code()
 
   // The code that Copy was last pressed for, and whether it worked. Another tab may play meanwhile.
   var last_copy: (Text, Bool)? = none
@@ -70,9 +70,9 @@ fn load(pasted: Str) -> Text {
 
 // Gives what was here just before, or none if the code couldn't all be saved.
 fn take_in(theirs: Carried) -> Carried? {
-  old_banquets = try ledger.take_in(theirs.banquets)
-  old_progress = try earnings.take_in(theirs)
-  Carried.of(old_progress, old_banquets)
+  banquets = try ledger.take_in(theirs.banquets)
+  progress = try earnings.take_in(theirs.progress)
+  Carried { progress, banquets }
 }
 
 // A code is saved in two slots, and each keeps a change that it couldn't save. So the room is tried

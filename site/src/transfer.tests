@@ -7,6 +7,7 @@ import ./rules/banquet { Banquet, Banquets }
 import ./rules/code { Carried, read_code }
 import ./rules/cut { Cut }
 import ./rules/menu { recipes }
+import ./rules/progress { Progress }
 
 with test_tabs
 
@@ -283,7 +284,7 @@ test "fifty banquets fit in a code, and its dialog fits on a phone" {
 
 fn made_up(banquets: Size, surprises: u32) -> Text {
   all = Banquets.of(List.filled(banquets, Banquet { puddings: 0 })) else panic("they're all over")
-  Carried { hearts: List.filled(12, 3), surprises, banquets: all }.code()
+  Carried { progress: Progress.of(List.filled(12, 3), surprises), banquets: all }.code()
 }
 
 test "a huge code that's been made up is loaded or refused, and the game goes on" {

@@ -6,24 +6,20 @@ import unicode
 import ./banquet { Banquet, Banquets }
 import ./course { course_count }
 import ./menu { recipes }
-import ./progress { MenuHearts, Progress }
+import ./progress { Progress }
 import ./verdict { Hearts }
 
 const prefix = "pudding1"
 
 // What a code holds.
-pub data Carried { hearts: MenuHearts, surprises: u32, banquets: Banquets }
+pub data Carried { progress: Progress, banquets: Banquets }
 
 pub type Refusal = empty | damaged
 
-pub fn Carried.of(progress: Progress, banquets: Banquets) -> Carried {
-  Carried { hearts: progress.menu_hearts(), surprises: progress.surprises, banquets }
-}
-
 pub fn Carried.code(self) -> Text {
   claim result.parts('-').size == @banquets.number() + 5
-  claim parsed_int(result.parts('-')[1]) == pack_hearts(@hearts)
-  claim parsed_int(result.parts('-')[2]) == Int(@surprises)
+  claim parsed_int(result.parts('-')[1]) == pack_hearts(@progress.menu_hearts())
+  claim parsed_int(result.parts('-')[2]) == Int(@progress.surprises)
   claim every at, banquet in @banquets.all {
     parsed_int(result.parts('-')[at + 4]) == pack(banquet)
   }
@@ -34,7 +30,8 @@ pub fn Carried.code(self) -> Text {
 }
 
 fn Carried.numbers(self) -> List<Int> {
-  [pack_hearts(@hearts), Int(@surprises), @banquets.number()] + @banquets.all.map(pack)
+  [pack_hearts(@progress.menu_hearts()), Int(@progress.surprises), @banquets.number()]
+    + @banquets.all.map(pack)
 }
 
 // After the prefix, the text's parts read as these numbers.
@@ -74,9 +71,9 @@ fn without_spaces(text: Str) -> Text {
 fn decode(code: Str) -> Carried? {
   numbers = code.split('-').list().map(part => part.to_int())
   if numbers.size < 5 { return none }
+  hearts = unpack_hearts(try u32.of(try numbers[1]), recipes.size)
   carried = Carried {
-    hearts: unpack_hearts(try u32.of(try numbers[1]), recipes.size),
-    surprises: try u32.of(try numbers[2]),
+    progress: Progress.of(hearts, try u32.of(try numbers[2])),
     banquets: try Banquets.of(try unpack_all(numbers[4..numbers.size - 1])),
   }
 
@@ -159,10 +156,15 @@ proof fn banquet_reads_back(banquet: Banquet) {
 pub proof fn code_reads_back(carried: Carried) {
   require every banquet in carried.banquets.all { banquet.continues(Banquet {}) }
   claim if carried.code() returns code {
-    if decode(code) returns found { found == carried }
+    if decode(code) returns found {
+      found is some(back)
+        and back.progress.menu_hearts() == carried.progress.menu_hearts()
+        and back.progress.surprises == carried.progress.surprises
+        and back.banquets == carried.banquets
+    }
   }
 
-  hearts_read_back(carried.hearts)
+  hearts_read_back(carried.progress.menu_hearts())
   prove every banquet in carried.banquets.all {
     0 <= pack(banquet) < 1 << 24 and unpack(pack(banquet)) == banquet
   } by {

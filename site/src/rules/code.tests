@@ -6,7 +6,7 @@ const begun = Banquet { course: 1, puddings: 9, hearts: [3, 0, 0, 0, 0, 0], is_a
 
 fn carrying(all: List<Banquet>) -> Carried {
   banquets = Banquets.of(all) else panic("only the last banquet may be in progress")
-  Carried { hearts: [3, 0, 0, 0, 0, 0, 0, 0, 0, 0, 0, 2], surprises: 1, banquets }
+  Carried { progress: Progress.of([3, 0, 0, 0, 0, 0, 0, 0, 0, 0, 0, 2], 1), banquets }
 }
 
 fn with_checksum(body: Str) -> Text { "{body}-{crc.crc32(0, body)}" }
@@ -41,13 +41,13 @@ test "a code gives back what it was made from" (
   all.push(
     if last.hearts.sum() > 0 { Banquet { ..last, puddings: min(last.puddings, 11) } } else { last }
   )
-  carried = Carried { ..carrying(all), hearts: hearts.list(), surprises }
+  carried = Carried { ..carrying(all), progress: Progress.of(hearts.list(), surprises) }
   expect read_code(carried.code()) == carried
 }
 
 test "the longest code after 50 banquets is one line of under 1,000 letters, digits and hyphens" {
   carried = carrying(List.filled(51, perfect))
-  code = Carried { ..carried, hearts: List.filled(12, 3), surprises: u32.max_value() }.code()
+  code = Carried { ..carried, progress: Progress.of(List.filled(12, 3), u32.max_value()) }.code()
   expect code.size < 1000 and code.bytes.all(letter => letter is 'a'..='z' | '0'..='9' | '-')
 }
 
@@ -76,7 +76,8 @@ test "a code is refused if it's cut short, or any one character is changed, lost
 }
 
 test "a code that no game could have written is refused, even with the right checksum" {
-  expect read_code(with_checksum("pudding1-0-0-1-288")) == Carried.of(Progress(), Banquets())
+  expect read_code(with_checksum("pudding1-0-0-1-288"))
+    == Carried { progress: Progress(), banquets: Banquets() }
   for body in [
     "pudding2-0-0-1-288", "pudding1-0-0-0", "pudding1-0-0-2-288", "pudding1-0-0-2-288-288",
     "pudding1-16777216-0-1-288", "pudding1-0-4294967296-1-288", "pudding1-0-+1-1-288",

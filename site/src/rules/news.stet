@@ -1,6 +1,7 @@
 // What the page says once Load has been pressed.
 import ./banquet { Banquets }
 import ./code { Carried, Refusal }
+import ./progress { Progress }
 
 pub table reason_for(refusal: Refusal) -> Str {
   :empty   => "There's no code in the box, so paste one first."
@@ -11,7 +12,8 @@ pub table reason_for(refusal: Refusal) -> Str {
 pub fn news_of(here: Carried, theirs: Carried) -> Text {
   var banquets = copy here.banquets
   banquets.take_in(theirs.banquets)
-  gains = menu_gains(here, theirs) + banquet_gains(here.banquets, banquets)
+  gains = menu_gains(here.progress, here.progress.joined(theirs.progress))
+    + banquet_gains(here.banquets, banquets)
 
   var differing = List<Int>()
   for at, other in theirs.banquets.all {
@@ -41,14 +43,14 @@ pub fn news_of(here: Carried, theirs: Carried) -> Text {
   news
 }
 
-fn menu_gains(here: Carried, theirs: Carried) -> List<Text> {
-  var gains = List<Text>(), hearts = 0
-  for at, earned in theirs.hearts { hearts += max(earned - here.hearts[at], 0) }
+fn menu_gains(was: Progress, now: Progress) -> List<Text> {
+  var gains = List<Text>()
+  hearts = now.total() - was.total()
   if hearts > 0 {
     gains.push("{hearts.with_noun("new heart", "new hearts")} on the menu")
   }
 
-  surprises = Int(theirs.surprises) - here.surprises
+  surprises = Int(now.surprises) - was.surprises
   if surprises > 0 {
     gains.push(surprises.with_noun("new surprise", "new surprises"))
   }

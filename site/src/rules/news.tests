@@ -6,7 +6,10 @@ const begun = Banquet { course: 1, puddings: 9, hearts: [2, 0, 0, 0, 0, 0] }
 
 fn player(all: List<Banquet>, oval: u8 = 0, heart: u8 = 0, surprises: u32 = 0) -> Carried {
   banquets = Banquets.of(all) else panic("only the last banquet may be in progress")
-  Carried { hearts: [oval, 0, 0, 0, 0, 0, 0, 0, 0, 0, 0, heart], surprises, banquets }
+  Carried {
+    progress: Progress.of([oval, 0, 0, 0, 0, 0, 0, 0, 0, 0, 0, heart], surprises),
+    banquets,
+  }
 }
 
 test "only what's new is counted" {

@@ -25,6 +25,22 @@ pub fn Progress.new() -> Progress {
   Progress {}
 }
 
+// The progress that a code lists.
+pub fn Progress.of(hearts: MenuHearts, surprises: u32) -> Progress {
+  claim result.menu_hearts() == hearts and result.surprises == surprises
+
+  var progress = Progress { surprises }
+  for position, recipe in recipes {
+    invariant every at, listed in recipes {
+      progress.hearts_for(listed.name) == if at < position { hearts[at] } else { 0 }
+    }
+
+    if hearts[position] > 0 { progress.record(recipe.name, hearts[position]) }
+  }
+
+  progress
+}
+
 pub fn Progress.hearts_for(self, name: Str) -> Hearts { @best.get(name) else 0 }
 
 fn Progress.record(edit self, name: Str, hearts: Hearts) {
@@ -46,8 +62,8 @@ pub fn Progress.next_ticket(self) -> Ticket {
   :menu(recipes.find_where(recipe => @hearts_for(recipe.name) == 0) else return @next_surprise())
 }
 
-// Adds what a round has earned. The fields are private, so hearts come only from this and
-// `take_in`.
+// Adds what a round has earned. The fields are private, so hearts come only from this or from
+// a code.
 pub fn Progress.credit(edit self, round: Round) {
   // The round's own order keeps its best try, and no other order gains or loses anything.
   claim every position, recipe in recipes {
@@ -72,24 +88,26 @@ pub fn Progress.credit(edit self, round: Round) {
   }
 }
 
-// Takes in what was earned on another device, wherever that's better.
-pub fn Progress.take_in(edit self, hearts: MenuHearts, surprises: u32) {
-  claim every position, recipe in recipes {
-    @hearts_for(recipe.name) == max((old self).hearts_for(recipe.name), hearts[position])
+// Takes in what was earned in another tab or on another device, wherever that's better.
+pub fn Progress.take_in(edit self, other: Progress) {
+  claim every recipe in recipes {
+    @hearts_for(recipe.name)
+      == max((old self).hearts_for(recipe.name), other.hearts_for(recipe.name))
   }
 
-  claim @surprises == max(old @surprises, surprises)
+  claim @surprises == max(old @surprises, other.surprises)
 
   for position, recipe in recipes {
-    invariant every at, other in recipes {
-      earned = if at < position { hearts[at] } else { 0 }
-      @hearts_for(other.name) == max((old self).hearts_for(other.name), earned)
+    invariant every at, listed in recipes {
+      earned = if at < position { other.hearts_for(listed.name) } else { 0 }
+      @hearts_for(listed.name) == max((old self).hearts_for(listed.name), earned)
     }
 
-    if hearts[position] > 0 { @record(recipe.name, hearts[position]) }
+    hearts = other.hearts_for(recipe.name)
+    if hearts > 0 { @record(recipe.name, hearts) }
   }
 
-  @surprises = max(@surprises, surprises)
+  @surprises = max(@surprises, other.surprises)
 }
 
 // The better of two tabs' progress.
@@ -101,6 +119,6 @@ pub fn Progress.joined(self, other: Progress) -> Progress {
   claim result.surprises == max(@surprises, other.surprises)
 
   var both = self
-  both.take_in(other.menu_hearts(), other.surprises)
+  both.take_in(other)
   both
 }

@@ -36,9 +36,9 @@ test "once every order is passed, a visit starts at the next surprise" {
 
 test "another device's hearts and surprises are taken only where they're better" {
   var progress = json.decode<Progress>(`{"best":{"Oval":2,"Hexagon":3,"Retired":1},"surprises":4}`)
-  progress.take_in([3, 0, 0, 1, 0, 0, 0, 0, 0, 0, 0, 2], 2)
+  progress.take_in(Progress.of([3, 0, 0, 1, 0, 0, 0, 0, 0, 0, 0, 2], 2))
   expect json.encode(progress)
     == `{"best":{"Oval":3,"Hexagon":3,"Retired":1,"Heart":2},"surprises":4}`
-  progress.take_in(Progress().menu_hearts(), 5)
+  progress.take_in(Progress { surprises: 5 })
   expect progress.menu_hearts() == [3, 0, 0, 3, 0, 0, 0, 0, 0, 0, 0, 2] and progress.surprises == 5
 }
