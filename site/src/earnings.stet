@@ -31,10 +31,12 @@ fn change(make_change: pure fn(edit Progress)) -> Progress? {
   if @has_unsaved { none } else { before }
 }
 
-pub fn credit(round: Round) {
-  // A course earns nothing here, but winning one is another chance to save.
-  if round.ticket is :course(_, _) and not @has_unsaved { return }
-  _ = change(it => it.credit(round))
+pub fn credit(round: Round) { _ = change(it => it.credit(round)) }
+
+pub fn retry_saving() {
+  if @has_unsaved {
+    _ = change(_ => {})
+  }
 }
 
 pub fn take_in(theirs: Progress) -> Progress? { change(it => it.take_in(theirs)) }

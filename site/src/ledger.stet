@@ -13,39 +13,35 @@ var before_failure: Banquets? = none
 pub live banquets = @before_failure else @saved.value
 pub live is_stuck = @before_failure is not none
 
-// Gives the banquets as they were just before, or none if the change was refused or wasn't saved.
-fn change(make_change: pure fn(edit Banquets) -> Bool) -> Banquets? {
+// Gives the banquets as they were just before and the change's own answer, or none if the change
+// wasn't saved.
+fn change<Answer: Copy + Owned>(
+  make_change: pure fn(edit Banquets) -> Answer,
+) -> (Banquets, Answer)? {
   if @is_stuck { return none }
-  (before, is_allowed) = @saved.change(it => {
+  (before, answer) = @saved.change(it => {
     was = copy it
     (was, make_change(edit it))
   })
 
   if @saved.has_failed { @before_failure = before }
-  if is_allowed and not @is_stuck { before } else { none }
+  if @is_stuck { none } else { (before, answer) }
 }
 
-pub fn charge(round: Round) -> Banquets? { change(it => it.charge(round)) }
-
-pub fn set_angle(ticket: Ticket) -> Bool { change(it => it.set_angle(ticket)) is not none }
-
-pub fn move_on(from: Ticket) {
-  _ = change(it => {
-    it.move_on(from)
-    true
-  })
+// Gives the banquets as they were just before, or none if the cut was refused or wasn't saved.
+pub fn charge(round: Round) -> Banquets? {
+  (before, is_allowed) = try change(it => it.charge(round))
+  if is_allowed { before } else { none }
 }
 
+pub fn set_angle(ticket: Ticket) -> Bool { change(it => it.set_angle(ticket)) is some((_, true)) }
+
+pub fn move_on(from: Ticket) { _ = change(it => it.move_on(from)) }
+
+// Gives the banquets as they were just before, or none if the other's couldn't be saved.
 pub fn take_in(theirs: Banquets) -> Banquets? {
-  change(it => {
-    it.take_in(theirs)
-    true
-  })
+  (before, _) = try change(it => it.take_in(theirs))
+  before
 }
 
-pub fn start(number: Int) {
-  _ = change(it => {
-    it.start(number)
-    true
-  })
-}
+pub fn start(number: Int) { _ = change(it => it.start(number)) }

@@ -37,6 +37,7 @@ fn settle_course(round: Round) -> Receipt? {
     banquets_before: before,
   }
 
-  if receipt.hearts > 0 { earnings.credit(round) }
+  // A course adds nothing to the menu's hearts, but winning one is another chance to save them.
+  if receipt.hearts > 0 { earnings.retry_saving() }
   receipt
 }

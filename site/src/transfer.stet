@@ -75,10 +75,13 @@ fn take_in(theirs: Carried) -> Carried? {
   Carried { progress, banquets }
 }
 
+// This is more characters than it takes to save every order's hearts and any count of surprises.
+const room_for_progress = 1000
+
 // A code is saved in two slots, and each keeps a change that it couldn't save. So the room is tried
 // first, with at least as much text as they could gain.
 fn has_room_for(theirs: Carried) -> Bool {
-  filler = json.encode(theirs.banquets) + " ".repeat(1000)
+  filler = json.encode(theirs.banquets) + " ".repeat(room_for_progress)
   has_room = Storage.set(:local, "room", filler)
   _ = Storage.set(:local, "room", none)
   has_room

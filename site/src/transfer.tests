@@ -176,6 +176,10 @@ test "a code that there's no room for changes nothing, and can be loaded once th
   expect submit(tab, on_sweetheart).starts_with("Loaded") and tab.stored(:local, "room") is none
 }
 
+test "the room that's tried for the menu's progress is enough for the most there can be" {
+  expect json.encode(Progress.of(List.filled(12, 3), u32.max_value())).size < room_for_progress
+}
+
 test "an old code gives back no pudding, lifts no limit and takes no heart away" {
   set_time_limit(180s)
   tab = open_game()

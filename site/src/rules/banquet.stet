@@ -57,6 +57,10 @@ pub fn Banquet.continues(self, earlier: Banquet) -> Bool {
     and every position in 0..course_count { @hearts[position] >= earlier.hearts[position] }
 }
 
+// Whether this could have come from a new banquet. One that has hearts but has used no pudding
+// couldn't, and that's all that this rules out.
+pub fn Banquet.could_have_been_played(self) -> Bool { @continues(Banquet {}) }
+
 // Banquet 1 is first, and the last is the present one. That may be over too, until the next starts.
 pub type Banquets { pub readonly all: List<Banquet> }
   claim @all.size >= 1 and every at in 0..@all.size - 1 { @all[at].is_over() }
@@ -186,7 +190,7 @@ pub fn Banquets.take_in(edit self, theirs: Banquets) {
   claim @all[last] == if is_taken { theirs.all[last] } else { was }
   claim @number() == if @all[last].is_over() { max(last + 1, theirs.number()) } else { last + 1 }
   claim every at in last + 1..@number() { @all[at] == theirs.all[at] }
-  claim if old self == Banquets() and theirs.all[0].continues(Banquet {}) { self == theirs }
+  claim if old self == Banquets() and theirs.all[0].could_have_been_played() { self == theirs }
 
   // A course that's been left isn't won after all, and a limited one gains no more than one heart.
   claim every at in 0..was.course { @all[last].hearts[at] == was.hearts[at] }

@@ -3,7 +3,7 @@
 // checksum. Players keep their codes, so a new layout or a change to the menu needs a new prefix.
 import crc
 import unicode
-import ./banquet { Banquet, Banquets }
+import ./banquet { Banquet, Banquets, dozen }
 import ./course { course_count }
 import ./menu { recipes }
 import ./progress { Progress }
@@ -91,24 +91,29 @@ fn unpack_all(numbers: [Int?]) -> List<Banquet>? {
   all
 }
 
+// How many values a banquet's count of puddings can take, and how many its two flags can.
+const pudding_values = dozen + 1
+const flag_values = 4
+
 // Each field is multiplied by how many values those after it can take.
 fn pack(banquet: Banquet) -> Int {
   flags = (if banquet.is_angle_set { 2 } else { 0 }) + (if banquet.has_left { 1 } else { 0 })
-  ((pack_hearts(banquet.hearts) * 13 + banquet.puddings) * 6 + banquet.course) * 4 + flags
+  with_puddings = pack_hearts(banquet.hearts) * pudding_values + banquet.puddings
+  (with_puddings * course_count + banquet.course) * flag_values + flags
 }
 
-// Gives none for a banquet that has hearts, but has used no pudding.
 fn unpack(found: Int?) -> Banquet? {
   number = try u32.of(try found)
+  with_puddings = number / flag_values / course_count
   banquet = Banquet {
-    hearts: unpack_hearts(number / 4 / 6 / 13, course_count),
-    puddings: number / 4 / 6 % 13,
-    course: number / 4 % 6,
+    hearts: unpack_hearts(with_puddings / pudding_values, course_count),
+    puddings: with_puddings % pudding_values,
+    course: number / flag_values % course_count,
     is_angle_set: number / 2 % 2 == 1,
     has_left: number % 2 == 1,
   }
 
-  if banquet.continues(Banquet {}) { banquet } else { none }
+  if banquet.could_have_been_played() { banquet } else { none }
 }
 
 // Hearts are the digits of a number in base 4, from the lowest.
@@ -146,15 +151,15 @@ proof fn hearts_read_back(hearts: [Hearts]) {
 }
 
 proof fn banquet_reads_back(banquet: Banquet) {
-  require banquet.continues(Banquet {})
+  require banquet.could_have_been_played()
   claim 0 <= pack(banquet) < 1 << 24 and unpack(pack(banquet)) == banquet
 
   hearts_read_back(banquet.hearts)
 }
 
-// A code gives back just what it was made from, unless that has hearts that cost no pudding.
+// A code gives back just what it was made from, if its banquets could have been played.
 pub proof fn code_reads_back(carried: Carried) {
-  require every banquet in carried.banquets.all { banquet.continues(Banquet {}) }
+  require every banquet in carried.banquets.all { banquet.could_have_been_played() }
   claim if carried.code() returns code {
     if decode(code) returns found {
       found is some(back)
