@@ -1,14 +1,13 @@
 // The request and the slice, side by side.
-import browser
 import icons { Icon }
 import ./banqueting
 import ./clock
 import ./controls { Dial }
 import ./draw/card { card_width, paint_request, paint_slice }
 import ./draw/motion { eased }
-import ./draw/pen { fresh_pen }
 import ./game
 import ./ledger
+import ./picture { Picture }
 import ./rules/verdict { measure }
 import ./rules/words { counts, explain }
 
@@ -33,28 +32,17 @@ pub view Cards() {
 }
 
 view RequestCard() {
-  fn paint_card() {
-    pen = fresh_pen(document.element("canvas#request"), card_width) else return
-    paint_request(pen, game.order)
-  }
-
-  task paint {
-    restart on game.order
-
-    await next_draw()
-    paint_card()
-  }
-
   <figure class="request">
     <h2>"Ordered"</h2>
-    <canvas
+    <Picture
       id="request"
       width="440"
       height="440"
-      role="img"
       aria-label="The request: {game.recipe.name}"
-      on.mount={element.on_contextrestored(_ => paint_card())}
-    ></canvas>
+      of={game.order}
+      units_wide={card_width}
+      on.paint={paint_request(value, game.order)}
+    />
     <figcaption>
       {counts(measure(game.order.request))}
       if game.recipe.subject is :only(flavor) { ", in {flavor.label}" }
@@ -74,19 +62,6 @@ view SliceCard() {
     0.0
   }
 
-  fn paint_card() {
-    pen = fresh_pen(document.element("canvas#slice"), card_width) else return
-    slice = @pictured else return
-    paint_slice(pen, game.order, slice, @matched)
-  }
-
-  task paint {
-    restart on @pictured, @matched
-
-    await next_draw()
-    paint_card()
-  }
-
   <figure class="slice" class.covered={@pictured is none} class.last-try={@is_last_try}>
     <h2>
       if game.phase == :revealed {
@@ -99,14 +74,15 @@ view SliceCard() {
         "Preview"
       }
     </h2>
-    <canvas
+    <Picture
       id="slice"
       width="440"
       height="440"
-      role="img"
       aria-label="The face of your cut"
-      on.mount={element.on_contextrestored(_ => paint_card())}
-    ></canvas>
+      of={(@pictured, @matched)}
+      units_wide={card_width}
+      on.paint={if @pictured is some(slice) { paint_slice(value, game.order, slice, @matched) }}
+    />
     if @pictured is some(slice) {
       if @is_last_try {
         <dl>

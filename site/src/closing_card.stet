@@ -1,10 +1,9 @@
 // What's shown once a banquet is over.
-import browser
 import widgets/dialog { Dialog }
 import ./banqueting
 import ./draw/card { card_width, paint_request }
-import ./draw/pen { fresh_pen }
 import ./menu_bar { HeartRow }
+import ./picture { Picture }
 import ./rules/course { Position, course }
 import ./rules/verdict { Hearts }
 import ./rules/words { closing_remark, reckoning }
@@ -39,22 +38,15 @@ pub view ClosingCard() {
 view Course(banquet: Int, position: Position, hearts: Hearts) {
   live order = course(banquet, position)
 
-  fn paint(canvas: HTMLCanvasElement) {
-    pen = fresh_pen(canvas, card_width) else return
-    paint_request(pen, @order)
-  }
-
   <li>
-    <canvas
+    <Picture
       width="220"
       height="220"
-      role="img"
       aria-label="The request: {@order.recipe.name}"
-      on.mount={
-        paint(element)
-        element.on_contextrestored(_ => paint(element))
-      }
-    ></canvas>
+      of={@order}
+      units_wide={card_width}
+      on.paint={paint_request(value, @order)}
+    />
     <span class="name">{@order.recipe.name}</span>
     <HeartRow hearts={hearts}/>
   </li>

@@ -1,5 +1,4 @@
 // The large canvas, on which the pudding is turned.
-import browser
 import icons { Icon }
 import ./clock
 import ./draw/camera { Angle, stage_width }
@@ -7,13 +6,14 @@ import ./draw/mesh { mesh_of }
 import ./draw/confetti { paint_confetti }
 import ./draw/motion { jiggle }
 import ./draw/parting { paint_parting }
-import ./draw/pen { Pen, fresh_pen }
+import ./draw/pen { Pen }
 import ./draw/scene { Scene, paint_aiming, paint_handles }
 import ./draw/section { Section }
 import ./draw/handles { Handle, handle_at }
 import ./rules/cut { Cut }
 import ./rules/space { Spot, spot }
 import ./game
+import ./picture { Picture }
 import ./viewpoint
 
 // Only the pointer that began a drag can go on with it. With no handle it turns the plate, by a
@@ -34,8 +34,7 @@ live upper = game.round.served.map(slice => Section.upper(game.recipe, slice.cut
 // This stops changing once the picture is still.
 live motion = if game.phase == :aiming { jiggle(clock.seconds) } else { clock.seconds }
 
-fn paint_stage() {
-  pen = fresh_pen(document.element("canvas#stage"), stage_width) else return
+fn paint_stage(pen: Pen) {
   ring = game.recipe.ring
   if game.round.served is some(slice) and not slice.is_miss() and @upper is some(upper) {
     paint_parting(pen, @mesh, ring, slice, upper, viewpoint.angle, clock.seconds)
@@ -112,27 +111,21 @@ fn release(event: PointerEvent) {
 }
 
 pub view Stage() {
-  task paint {
-    restart on game.round, viewpoint.angle, @motion, @lit
-
-    await next_draw()
-    paint_stage()
-  }
-
   <section class="stage" class.cut={game.phase != :aiming}>
-    <canvas
+    <Picture
       id="stage"
       width="1400"
       height="1120"
-      role="img"
       class.on-handle={@lit is not none}
       aria-label="The pudding, with the blade through it"
-      on.mount={element.on_contextrestored(_ => paint_stage())}
+      of={(game.round, viewpoint.angle, @motion, @lit)}
+      units_wide={stage_width}
+      on.paint={paint_stage(value)}
       on.pointerdown={press(event)}
       on.pointermove={move(event)}
       on.pointerup={release(event)}
       on.pointercancel={release(event)}
-    ></canvas>
+    />
     <footer>
       <p>"Drag the pudding to turn it, and the handles to move the blade."</p>
       <button class="small" on.click={look_along_blade()}>

@@ -5,20 +5,6 @@ import ../rules/space { Spot }
 
 pub type Pen = CanvasRenderingContext2D
 
-// Wipes a canvas, and gives a pen for which it's this many units wide, with the origin in the
-// middle and y pointing up.
-pub fn fresh_pen(canvas: HTMLCanvasElement, units_wide: F64) -> Pen? {
-  pen = try canvas.get_context("2d")
-  (width, height) = (F64(canvas.width), F64(canvas.height))
-  pen.reset_transform()
-  pen.clear_rect(0, 0, width, height)
-  pen.translate(width / 2, height / 2)
-  pen.scale(width / units_wide, -width / units_wide)
-  pen.line_join = :round
-  pen.line_cap = :round
-  pen
-}
-
 // Adds a closed polygon to the path.
 pub fn trace_polygon(pen: Pen, corners: [Spot]) {
   for i, corner in corners {
