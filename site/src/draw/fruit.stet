@@ -1,10 +1,10 @@
 // Paints the fruit that an order asks for. It goes over the jelly, which would muddy it.
 import browser
 import ../rules/ring { Ring }
-import ../rules/space { Frame, Point, Spot, Wall, convex_hull, middle_of }
+import ../rules/space { Point, Spot, Wall, convex_hull, middle_of }
 import ./camera { Camera }
 import ./colors { color_of, shadow, white }
-import ./jelly { fill_as_ball, light_for, paint_ring }
+import ./jelly { fill_as_ball, light_for, paint_ring, rest_of_ball }
 import ./mesh { Fruit, Mesh, keep_within }
 import ./pen { Pen, begin_polygon, fill_with, stroke_with, trace_line, trace_polygon }
 
@@ -47,10 +47,7 @@ fn center_of(fruit: Fruit) -> Point {
 // Each piece is convex, so these points are enough to give its silhouette.
 fn extremes(camera: Camera, fruit: Fruit, side: Wall) -> List<Point> {
   match fruit {
-    :round(ball, _) => {
-      rim = Frame { ..camera.frame, origin: ball.center }.circle(ball.radius, 96)
-      rim.filter(place => side.height_of(place) <= 0.0) + ball.circle_on(side, 96)
-    }
+    :round(ball, _) => rest_of_ball(camera, ball, side, 96)
     :faceted(facets, _) => keep_within([side], facets).flat_map(facet => facet.corners)
   }
 }

@@ -98,9 +98,14 @@ fn paint_contents(pen: Pen, camera: Camera, fruits: [Fruit], side: Wall, ring: R
 }
 
 // What's left of a ball is bounded by the rest of its outline and by the circle where it was cut.
+// Each of those is followed in this many steps.
+pub fn rest_of_ball(camera: Camera, ball: Ball, side: Wall, steps: Size) -> List<Point> {
+  rim = Frame { ..camera.frame, origin: ball.center }.circle(ball.radius, steps)
+  rim.filter(place => side.height_of(place) <= 0.0) + ball.circle_on(side, steps)
+}
+
 fn paint_berry(pen: Pen, camera: Camera, ball: Ball, side: Wall, color: Color) {
-  rim = Frame { ..camera.frame, origin: ball.center }.circle(ball.radius, 48)
-  left = rim.filter(place => side.height_of(place) <= 0.0) + ball.circle_on(side, 48)
+  left = rest_of_ball(camera, ball, side, 48)
   if left.size < 3 { return }
   begin_polygon(pen, convex_hull(left.map(place => camera.project(place))))
   fill_as_ball(pen, camera.project(ball.center), ball.radius * camera.zoom, color)
