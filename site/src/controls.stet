@@ -80,7 +80,7 @@ pub view Controls() {
         if banqueting.is_on_table { <MoveOn/> }
         <button class="primary" autofocus on.click={game.try_again()}>"Try again"</button>
       } else {
-        <button class="help" disabled={game.phase == :parting} on.click={ask_for_help(event)}>
+        <button disabled={game.phase == :parting} on.click={ask_for_help(event)}>
           <Icon name={icons.chef_hat}/>
           if game.is_hint_shown { "Set the angle" } else { "Hint" }
         </button>

@@ -12,7 +12,7 @@
   padding: 12px 16px;
   border-radius: 16px;
   background: var(--cream);
-  color: #4a1730;
+  color: var(--ink);
 }
 
 .speech::before {
@@ -34,7 +34,7 @@ h2 {
 }
 
 h2 small {
-  color: #9a4a6a;
+  color: var(--soft-ink);
   font: italic 0.85rem var(--font-heading);
 }
 
@@ -46,6 +46,8 @@ p {
 
 .portrait { width: 100%; }
 .head { transform-origin: 50px 84px; }
+.features { stroke: var(--ink); }
+.features circle { fill: var(--paper); }
 .breathless .mouth, .delighted .mouth, .aghast .mouth { fill: #8f2040; }
 .aghast .pupils { stroke-width: 3; }
 

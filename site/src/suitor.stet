@@ -63,14 +63,14 @@ pub view Portrait(mood: Mood) {
       <circle cx="30" cy="64" r="5.5" fill="#ff7c9c" opacity="0.5"/>
       <circle cx="70" cy="64" r="5.5" fill="#ff7c9c" opacity="0.5"/>
       <g
-        stroke="#4a1730"
+        class="features"
         stroke-width="2"
         stroke-linecap="round"
         stroke-linejoin="round"
         fill="none"
       >
-        <circle cx="38" cy="50" r="9" fill="#fffaf4"/>
-        <circle cx="62" cy="50" r="9" fill="#fffaf4"/>
+        <circle cx="38" cy="50" r="9"/>
+        <circle cx="62" cy="50" r="9"/>
         <path d="M47 49h6"/>
         <path d={mood.brows}/>
         <path class="mouth" d={mood.mouth}/>
