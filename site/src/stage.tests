@@ -81,6 +81,17 @@ test "the knob tilts the blade, and the grip slides it" {
   expect readings(tab) == "45°, 90°, -30 mm"
 }
 
+test "the pointer changes over a handle" {
+  tab = open_game()
+  aim(tab, Cut { swing: 90 })
+  tab.click("Edge on")
+  wait(1s)
+  point_at_stage(tab, 0, 108)
+  expect tab.count(css("#stage.on-handle")) == 1
+  point_at_stage(tab, -130, 100)
+  expect tab.count(css("#stage.on-handle")) == 0
+}
+
 test "looking face on while the knob is held doesn't swing the blade" {
   tab = open_game()
   aim(tab, Cut { swing: 90 })
