@@ -100,6 +100,8 @@ pub fn Order.is_passed_by(self, cut: Cut) -> Bool {
   if not @recipe.is_safe(cut) { return false }
   shape = @recipe.shape(cut)
   (found, wanted) = (measure(shape), measure(@request))
+
+  // Finding the likeness is slow, so it's skipped for a shape that would fail even at 100% alike.
   decide(false, found, wanted, 100).hearts() > 0
     and decide(false, found, wanted, best_fit(shape, @request).likeness).hearts() > 0
 }

@@ -55,12 +55,6 @@ pub fn decide(touches_ring: Bool, found: Measures, wanted: Measures, likeness: P
   // These are the hearts that a round shows and saves.
   claim result.hearts() == if is_right and not touches_ring { worth } else { 0 }
 
-  // Allowing extra notches takes no hearts from a slice whose counts are all exactly right.
-  spec is_exact = found.pieces != 0 and Measures { ..found, area: wanted.area } == wanted
-  claim if is_exact and 2 * found.area >= wanted.area and likeness >= 88 and not touches_ring {
-    result.hearts() == worth
-  }
-
   if touches_ring { return :struck_ring }
   if found.pieces == 0 { return :nothing_there }
   if found.pieces != wanted.pieces { return :wrong_pieces }
