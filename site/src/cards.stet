@@ -39,7 +39,7 @@ view RequestCard() {
       width="440"
       height="440"
       aria-label="The request: {game.recipe.name}"
-      of={game.order}
+      of={game.ticket}
       units_wide={card_width}
       on.paint={paint_request(value, game.order)}
     />
@@ -79,7 +79,7 @@ view SliceCard() {
       width="440"
       height="440"
       aria-label="The face of your cut"
-      of={(@pictured, @matched)}
+      of={(game.ticket, @pictured?.cut, @matched)}
       units_wide={card_width}
       on.paint={if @pictured is some(slice) { paint_slice(value, game.order, slice, @matched) }}
     />

@@ -43,7 +43,7 @@ view Course(banquet: Int, position: Position, hearts: Hearts) {
       width="220"
       height="220"
       aria-label="The request: {@order.recipe.name}"
-      of={@order}
+      of={(banquet, position)}
       units_wide={card_width}
       on.paint={paint_request(value, @order)}
     />

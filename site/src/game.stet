@@ -37,7 +37,15 @@ pub live shown = if @phase == :parting and not @order.has_preview() { none } els
 
 // The figures that the page shows. `hearts` is what the slice on the table has earned, and
 // `is_limited` is whether the one-heart limit applies to that slice, or else to the next cut.
-pub data Scoreboard { hearts: Hearts, is_limited: Bool, progress: Progress, banquets: Banquets }
+pub data Scoreboard {
+  hearts: Hearts,
+  is_limited: Bool,
+  progress: Progress,
+  banquets: Frozen<Banquets>,
+}
+
+// There's no end to the banquets, so each scoreboard shares them instead of copying them.
+live saved_banquets = Frozen.of(ledger.banquets)
 
 // A cut is saved as it's made, but showing that before the halves part would give the verdict away.
 pub live scoreboard = match @phase {
@@ -45,19 +53,19 @@ pub live scoreboard = match @phase {
     hearts: 0,
     is_limited: @ticket is :course(_, _) and ledger.banquets.present().is_angle_set,
     progress: earnings.progress,
-    banquets: ledger.banquets,
+    banquets: @saved_banquets,
   }
   :parting => Scoreboard {
     hearts: @receipt.hearts,
     is_limited: @receipt.is_limited,
     progress: @receipt.progress_before,
-    banquets: @receipt.banquets_before else ledger.banquets,
+    banquets: @receipt.banquets_before else @saved_banquets,
   }
   :revealed => Scoreboard {
     hearts: @receipt.hearts,
     is_limited: @receipt.is_limited,
     progress: earnings.progress,
-    banquets: ledger.banquets,
+    banquets: @saved_banquets,
   }
 }
 

@@ -3,8 +3,8 @@ import browser
 import ./draw/pen { Pen }
 
 // `on.paint` is given a fresh pen when the canvas appears, whenever `of` changes, and when the
-// browser restores the canvas after its graphics restart. So `of` has to hold all that the picture
-// depends on.
+// browser restores the canvas after its graphics restart. So `of` has to change whenever the
+// picture would. It's copied each time, so a ticket and a cut do better than a whole slice.
 pub view Picture<Subject: Copy + Equal + Owned>(
   of: Subject,
   units_wide: F64,

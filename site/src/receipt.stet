@@ -12,7 +12,7 @@ pub data Receipt {
   hearts: Hearts = 0,
   is_limited: Bool = false,
   progress_before: Progress = Progress(),
-  banquets_before: Banquets? = none,
+  banquets_before: Frozen<Banquets>? = none,
 }
 
 // Gives none if the slice mustn't be served.
@@ -34,7 +34,7 @@ fn settle_course(round: Round) -> Receipt? {
     hearts: before.present().limit(round.hearts()),
     is_limited: before.present().is_angle_set,
     progress_before: earnings.progress,
-    banquets_before: before,
+    banquets_before: Frozen.of(before),
   }
 
   // A course adds nothing to the menu's hearts, but winning one is another chance to save them.

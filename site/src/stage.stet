@@ -118,7 +118,7 @@ pub view Stage() {
       height="1120"
       class.on-handle={@lit is not none}
       aria-label="The pudding, with the blade through it"
-      of={(game.round, viewpoint.angle, @motion, @lit)}
+      of={(game.ticket, game.phase, @pose, @motion, @lit)}
       units_wide={stage_width}
       on.paint={paint_stage(value)}
       on.pointerdown={press(event)}
