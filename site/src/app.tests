@@ -1,8 +1,20 @@
 import test_tabs { css, wait }
-import ./helpers { current_order, cut_at, open_game, open_order, press, standing }
+import ./helpers {
+  aim, captions, current_order, cut_at, open_game, open_order, press, serve, standing, verdict,
+}
+import ./rules/cut { Cut }
 import ./rules/menu { recipes }
 
 with test_tabs
+
+test "README.md's first order goes as it says" {
+  tab = open_game()
+  tab.click(css("nav .order", text: "4"))
+  aim(tab, Cut { tilt: 55, swing: 45, slide: 0 })
+  expect current_order(tab) == "Hexagon, 0 hearts" and captions(tab)[1] == "6 sides · 100% alike"
+  serve(tab)
+  expect verdict(tab) == "That's worth all three hearts." and tab.is_visible("Next order")
+}
 
 test "the whole evening can be played, from the oval to the answer" {
   set_time_limit(120s)
